@@ -1,0 +1,19 @@
+# Notes
+
+## Open questions about the spec
+- **May a suggested change settle an unknown fact?** The spec doesn't say. Here it may, at that
+  fact's cost, unless the fact is fixed. A suggestion never counts on an unknown turning out well.
+- **What reverses an unknown verdict?** Here nothing does, and the caller is told so. They can ask
+  for the cheapest way to a yes, or to a no, instead.
+- **Is a fact with no cost free or fixed?** Here it's fixed, so that a forgotten cost never tells
+  someone to change their age.
+
+## Rules that must always hold
+1. I'm told yes or no only if no unknown fact could make it otherwise, and "unknown" only if it
+   could still go either way.
+2. The facts in my reason are my own, and force the verdict whatever the other facts are.
+3. If I make the suggested changes, the verdict really is reversed.
+4. No cheaper changes would reverse it, and I'm told that it can't be done only if it can't.
+5. I'm never told to change a fixed fact.
+6. I'm asked about an unknown only if it could still matter, and about every one that could.
+7. A rule that uses a condition twice is refused, since the answers above could be wrong for it.
