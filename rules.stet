@@ -1,0 +1,70 @@
+// What a rule is made of, and how its verdict follows from its facts.
+
+part of verdict
+
+// True, false or `unknown`.
+pub type Truth = Bool?
+
+pub const unknown: Truth = none
+
+// A condition, and what's known of it. Its name identifies it.
+pub data Fact { name: Text, truth: Truth }
+
+// How many of a group's parts have to be met.
+pub type Quorum = all | any | at_least(Size)
+
+pub type Rule = fact(Fact) | negated(Rule) | group(Quorum, List<Rule>)
+
+pub fn fact(name: Str, truth: Truth) -> Rule { :fact(Fact { name, truth }) }
+
+pub fn negated(take rule: Rule) -> Rule { :negated(rule) }
+
+pub fn all_of(take parts: List<Rule>) -> Rule { :group(:all, parts) }
+
+pub fn any_of(take parts: List<Rule>) -> Rule { :group(:any, parts) }
+
+pub fn at_least(count: Size, take parts: List<Rule>) -> Rule { :group(:at_least(count), parts) }
+
+// Returns the rule's facts, in the order that they're written.
+pub fn Rule.facts(self) -> List<Fact> {
+  var facts = List<Fact>()
+  add_facts(self, edit facts)
+  facts
+}
+
+fn add_facts(rule: Rule, edit facts: List<Fact>) {
+  match rule {
+    :fact(fact) => facts.push(fact)
+    :negated(inner) => add_facts(inner, edit facts)
+    :group(_, parts) => for part in parts { add_facts(part, edit facts) }
+  }
+}
+
+// Returns how many of a group's `size` parts have to come out as `outcome` for the group to do so.
+// That's more than `size` if it never can.
+fn Quorum.parts_needed(self, size: Size, outcome: Bool) -> Int {
+  to_meet: Int = match self {
+    :all => size
+    :any => 1
+    :at_least(count) => count
+  }
+
+  if outcome { to_meet } else { max(size - to_meet + 1, 0) }
+}
+
+// Returns a group's verdict, given those of its parts.
+fn Quorum.verdict(self, truths: [Truth]) -> Truth {
+  if truths.count(truth => truth == true) >= @parts_needed(truths.size, true) { return true }
+  if truths.count(truth => truth == false) >= @parts_needed(truths.size, false) { return false }
+  unknown
+}
+
+fn opposite(truth: Truth) -> Truth { truth.map(known => not known) }
+
+fn evaluate(rule: Rule) -> Truth {
+  match rule {
+    :fact(fact) => fact.truth
+    :negated(inner) => opposite(evaluate(inner))
+    :group(quorum, parts) => quorum.verdict(parts.map(part => evaluate(part)))
+  }
+}

@@ -1,0 +1,78 @@
+// A slow model of the spec, which tries every way that the facts could be, and small random rules
+// to compare it on. It uses the package's types and none of its logic.
+
+import random
+import verdict { Fact, Rule }
+
+// A world is one way that the facts could be: the names of those that are true.
+pub type World = List<Text>
+
+pub fn is_met(rule: Rule, world: World) -> Bool {
+  match rule {
+    :fact(fact) => world.has(fact.name)
+    :negated(inner) => not is_met(inner, world)
+    :group(:all, parts) => parts.all(part => is_met(part, world))
+    :group(:any, parts) => parts.any(part => is_met(part, world))
+    :group(:at_least(count), parts) => parts.count(part => is_met(part, world)) >= count
+  }
+}
+
+pub fn facts_in(rule: Rule) -> List<Fact> {
+  match rule {
+    :fact(fact) => [fact]
+    :negated(inner) => facts_in(inner)
+    :group(_, parts) => parts.flat_map(part => facts_in(part))
+  }
+}
+
+// Returns every world that agrees with what's known of the facts.
+pub fn worlds(facts: [Fact]) -> List<World> {
+  var all: List<World> = [[]]
+  for fact in facts {
+    where_true = all.map(world => world + [fact.name])
+    if fact.truth == true { all = where_true } else if fact.truth is none { all += where_true }
+  }
+
+  all
+}
+
+// Returns the outcome that these facts force on the rule, if they force one.
+pub fn forced_outcome(rule: Rule, facts: [Fact]) -> Bool? {
+  outcomes = worlds(facts).map(world => is_met(rule, world))
+  if not outcomes.has(false) { true } else if not outcomes.has(true) { false } else { none }
+}
+
+pub type FactCount = Int where 0 <= it <= 6
+
+// Returns a batch of rules with `size` facts each. They include empty groups, and counts of zero or
+// of more than a group has.
+pub fn random_rules(seed: u64, size: FactCount) -> List<Rule> {
+  var rng = random.new(seed), rules = List<Rule>()
+  for _ in 0..10 { rules.push(random_rule(edit rng, 0, size)) }
+  rules
+}
+
+// The facts are numbered from `first` up to `end`.
+fn random_rule(edit rng: random.Rng, first: Int, end: Int) -> Rule {
+  if rng.below(5) == 0 { return :negated(random_rule(edit rng, first, end)) }
+  if end - first == 1 and rng.below(6) > 0 { return :fact(random_fact(edit rng, "f{first}")) }
+
+  var parts = List<Rule>(), next = first
+  while next < end {
+    size = if rng.below(20) == 0 { 0 } else { 1 + rng.below((end - next + 1) / 2) }
+    parts.push(random_rule(edit rng, next, next + size))
+    next += size
+  }
+
+  match rng.below(8) {
+    0 | 1 => :group(:all, parts)
+    2 | 3 => :group(:any, parts)
+    4 => :group(:at_least(rng.below(parts.size + 3)), parts)
+    else => :group(:at_least((parts.size + 1 + rng.below(2)) / 2), parts)
+  }
+}
+
+fn random_fact(edit rng: random.Rng, name: Str) -> Fact {
+  truths: [Bool?; 3] = [true, false, none]
+  Fact { name, truth: truths[rng.below(3)] }
+}
