@@ -3,7 +3,7 @@
 
 pub module
 
-part rules
+part rules, search
 
 // A rule that has been checked to use each condition once. Every answer relies on that, because it
 // lets each part of a group be worked out without looking at the others.
@@ -27,3 +27,11 @@ pub fn Assessment.new(take rule: Rule) -> Assessment fails RepeatedFact {
 
 // Returns whether the rule is met, or `unknown` if that depends on facts that aren't known yet.
 pub fn Assessment.verdict(self) -> Truth { evaluate(@rule) }
+
+// Returns the rule, pruned to the fewest facts that force its verdict whatever the others are.
+// Returns none if the verdict is unknown.
+pub fn Assessment.reason(self) -> Rule? {
+  outcome = try @verdict()
+  pruning = prune(@rule, outcome) else panic("the known facts force a known verdict")
+  take pruning.rule
+}

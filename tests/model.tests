@@ -76,3 +76,14 @@ fn random_fact(edit rng: random.Rng, name: Str) -> Fact {
   truths: [Bool?; 3] = [true, false, none]
   Fact { name, truth: truths[rng.below(3)] }
 }
+
+pub fn subsets(facts: [Fact]) -> List<List<Fact>> {
+  var all: List<List<Fact>> = [[]]
+  for fact in facts { all += all.map(subset => subset + [fact]) }
+  all
+}
+
+// Returns the facts, with all but those in `kept` made unknown.
+pub fn knowing_only(facts: [Fact], kept: [Fact]) -> List<Fact> {
+  facts.map(fact => if kept.has(fact) { fact } else { Fact { ..fact, truth: none } })
+}

@@ -1,0 +1,67 @@
+import verdict { Assessment, Rule, all_of, any_of, at_least, fact, negated, unknown }
+import ./model { FactCount }
+
+fn reason_for(rule: Rule) -> Rule? { Assessment(rule).reason() }
+
+test "a reason keeps the rule's shape, and only the facts that settled it" {
+  rule = all_of([
+    fact("adult", true),
+    any_of([fact("citizen", false), negated(fact("visitor", true))]),
+    fact("low income", unknown),
+  ])
+
+  expect reason_for(rule)
+    == all_of([any_of([fact("citizen", false), negated(fact("visitor", true))])])
+}
+
+test "the shortest reason wins, and then the earliest" {
+  long = all_of([fact("a", true), fact("b", true)])
+  expect reason_for(any_of([long, fact("c", true), fact("d", true)])) == any_of([fact("c", true)])
+}
+
+test "a met at-least group keeps its count, and its parts' order" {
+  long = all_of([fact("a", true), fact("b", true)])
+  expect reason_for(at_least(2, [long, fact("c", false), fact("d", true)]))
+    == at_least(2, [long, fact("d", true)])
+}
+
+test "a failed at-least group shows parts of which it needed one" {
+  rule = at_least(3, [fact("a", false), fact("b", true), fact("c", false), fact("d", false)])
+  expect reason_for(rule) == at_least(1, [fact("a", false), fact("c", false)])
+}
+
+test "an unknown verdict has no reason" {
+  expect reason_for(all_of([fact("a", true), fact("b", unknown)])) is none
+}
+
+test "a rule that no fact can affect has a reason with no facts" {
+  expect reason_for(at_least(0, [fact("a", true)])) == at_least(0, [])
+  expect reason_for(at_least(3, [fact("a", false)])) == at_least(1, [])
+}
+
+test "a reason forces the verdict, and no fewer facts do" (seed: u64, size: FactCount) {
+  for rule in model.random_rules(seed, size) {
+    facts = model.facts_in(rule)
+    outcome = model.forced_outcome(rule, facts)
+    expect (reason_for(rule) is none) == (outcome is none)
+    reason = reason_for(rule) else continue
+
+    kept = model.facts_in(reason)
+    expect kept == facts.filter(each => kept.has(each) and each.truth is not none)
+    expect model.forced_outcome(rule, model.knowing_only(facts, kept)) == outcome
+    expect model.forced_outcome(reason, kept) == outcome
+    for fewer in model.subsets(facts).filter(subset => subset.size == kept.size - 1) {
+      expect model.forced_outcome(rule, model.knowing_only(facts, fewer)) is none
+    }
+  }
+}
+
+test "a pruned rule says nothing that the whole rule doesn't" (seed: u64, size: FactCount) {
+  for rule in model.random_rules(seed, size) {
+    reason = reason_for(rule) else continue
+    outcome = Assessment(rule).verdict()
+    for world in model.worlds(model.knowing_only(model.facts_in(rule), [])) {
+      if model.is_met(reason, world) == outcome { expect model.is_met(rule, world) == outcome }
+    }
+  }
+}
