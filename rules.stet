@@ -7,15 +7,23 @@ pub type Truth = Bool?
 
 pub const unknown: Truth = none
 
-// A condition, and what's known of it. Its name identifies it.
-pub data Fact { name: Text, truth: Truth }
+// In any unit that the caller likes, such as cents or days.
+pub type Cost = Int where it >= 0
+
+pub const fixed: Cost? = none
+
+// A condition, what's known of it, and what it would cost to change, unless it's `fixed`. Its name
+// identifies it.
+pub data Fact { name: Text, truth: Truth, cost: Cost? = fixed }
 
 // How many of a group's parts have to be met.
 pub type Quorum = all | any | at_least(Size)
 
 pub type Rule = fact(Fact) | negated(Rule) | group(Quorum, List<Rule>)
 
-pub fn fact(name: Str, truth: Truth) -> Rule { :fact(Fact { name, truth }) }
+pub fn fact(name: Str, truth: Truth, cost: Cost? = fixed) -> Rule {
+  :fact(Fact { name, truth, cost })
+}
 
 pub fn negated(take rule: Rule) -> Rule { :negated(rule) }
 

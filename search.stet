@@ -5,24 +5,44 @@ part of verdict
 // The part of a rule that's enough to force an outcome, and what its facts cost in all.
 type Pruning { rule: Rule, price: Price }
 
-type Price = Int
+// Prices are ordered by cost and then by changes, so that a free change is only made if it's
+// needed.
+type Price { cost: i128, changes: Int }
+
+Price is Ordered
+
+const free = Price { cost: 0, changes: 0 }
+
+fn Price.plus(self, other: Price) -> Price {
+  Price { cost: @cost + other.cost, changes: @changes + other.changes }
+}
+
+// A reason and a plan of changes are found by the same search, with different prices.
+type Pricing = per_fact | per_change
 
 // Returns the price of relying on a fact to be `wanted`, or none if it can't be relied on.
-fn price_of(fact: Fact, wanted: Bool) -> Price? {
-  if fact.truth == wanted { 1 } else { none }
+fn Pricing.price(self, fact: Fact, wanted: Bool) -> Price? {
+  match self {
+    :per_fact => if fact.truth == wanted { Price { cost: 1, changes: 0 } } else { none }
+    :per_change => if fact.truth == wanted {
+      free
+    } else {
+      Price { cost: try fact.cost, changes: 1 }
+    }
+  }
 }
 
 // Returns the cheapest pruning that forces `outcome`, or none if nothing can force it. No two parts
 // of a group share a fact, so a group's cheapest pruning is made of its parts' cheapest ones.
-fn prune(rule: Rule, outcome: Bool) -> Pruning? {
+fn prune(rule: Rule, outcome: Bool, pricing: Pricing) -> Pruning? {
   match rule {
-    :fact(fact) => Pruning { rule, price: try price_of(fact, outcome) }
+    :fact(fact) => Pruning { rule, price: try pricing.price(fact, outcome) }
     :negated(inner) => {
-      pruning = try prune(inner, not outcome)
+      pruning = try prune(inner, not outcome, pricing)
       Pruning { rule: :negated(take pruning.rule), price: pruning.price }
     }
     :group(quorum, parts) => {
-      prune_group(quorum, parts.map(part => prune(part, outcome)), outcome)
+      prune_group(quorum, parts.map(part => prune(part, outcome, pricing)), outcome)
     }
   }
 }
@@ -32,10 +52,10 @@ fn prune_group(quorum: Quorum, take options: List<Pruning?>, outcome: Bool) -> P
   prices: List<Price?> = options.map(option => option?.price)
   is_kept = try pick_cheapest(prices, quorum.parts_needed(options.size, outcome))
 
-  var kept = List<Rule>(), price = 0
+  var kept = List<Rule>(), price = free
   for at, option in take options {
     if is_kept[at] and take option is some(pruning) {
-      price += pruning.price
+      price = price.plus(pruning.price)
       kept.push(take pruning.rule)
     }
   }
@@ -70,4 +90,16 @@ fn pick_cheapest(prices: [Price?], count: Int) -> List<Bool>? {
   }
 
   is_picked
+}
+
+// Adds the changes that would bring every fact of a pruned rule in line with `outcome`.
+fn add_changes(pruned: Rule, outcome: Bool, edit changes: List<Change>) {
+  match pruned {
+    :fact(fact) => if fact.truth != outcome {
+      cost = fact.cost else panic("a pruning never relies on changing a fixed fact")
+      changes.push(Change { name: fact.name, to: outcome, cost })
+    }
+    :negated(inner) => add_changes(inner, not outcome, edit changes)
+    :group(_, parts) => for part in parts { add_changes(part, outcome, edit changes) }
+  }
 }

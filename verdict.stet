@@ -32,6 +32,30 @@ pub fn Assessment.verdict(self) -> Truth { evaluate(@rule) }
 // Returns none if the verdict is unknown.
 pub fn Assessment.reason(self) -> Rule? {
   outcome = try @verdict()
-  pruning = prune(@rule, outcome) else panic("the known facts force a known verdict")
+  pruning = prune(@rule, outcome, :per_fact) else panic("the known facts force a known verdict")
   take pruning.rule
+}
+
+// Make the fact called `name` true or false, as `to` says.
+pub data Change { name: Text, to: Bool, cost: Cost }
+
+// The total is wider than a Cost, so that adding up any costs is exact.
+pub data Plan { changes: List<Change>, total_cost: i128 }
+
+// Returns the cheapest changes that would make the verdict `outcome`, however the facts that are
+// still unknown turn out. Returns none if the fixed facts rule that out.
+pub fn Assessment.cheapest_way_to(self, outcome: Bool) -> Plan? {
+  pruning = try prune(@rule, outcome, :per_change)
+  var changes = List<Change>()
+  add_changes(pruning.rule, outcome, edit changes)
+  Plan { changes, total_cost: pruning.price.cost }
+}
+
+// `undecided` means that the verdict is unknown, so there's nothing to reverse yet.
+pub type Reversal = possible(Plan) | impossible | undecided
+
+// Returns the cheapest changes that would turn a yes into a no, or a no into a yes.
+pub fn Assessment.reversal(self) -> Reversal {
+  outcome = @verdict() else return :undecided
+  :possible(@cheapest_way_to(not outcome) else return :impossible)
 }

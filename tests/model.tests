@@ -2,7 +2,7 @@
 // to compare it on. It uses the package's types and none of its logic.
 
 import random
-import verdict { Fact, Rule }
+import verdict { Change, Cost, Fact, Rule }
 
 // A world is one way that the facts could be: the names of those that are true.
 pub type World = List<Text>
@@ -74,7 +74,10 @@ fn random_rule(edit rng: random.Rng, first: Int, end: Int) -> Rule {
 
 fn random_fact(edit rng: random.Rng, name: Str) -> Fact {
   truths: [Bool?; 3] = [true, false, none]
-  Fact { name, truth: truths[rng.below(3)] }
+
+  // With so few costs, many plans tie.
+  costs: [Cost?; 6] = [none, 0, 1, 2, 3, 7]
+  Fact { name, truth: truths[rng.below(3)], cost: costs[rng.below(6)] }
 }
 
 pub fn subsets(facts: [Fact]) -> List<List<Fact>> {
@@ -86,4 +89,27 @@ pub fn subsets(facts: [Fact]) -> List<List<Fact>> {
 // Returns the facts, with all but those in `kept` made unknown.
 pub fn knowing_only(facts: [Fact], kept: [Fact]) -> List<Fact> {
   facts.map(fact => if kept.has(fact) { fact } else { Fact { ..fact, truth: none } })
+}
+
+// Returns every list of changes that could be made to these facts.
+pub fn possible_changes(facts: [Fact]) -> List<List<Change>> {
+  var all: List<List<Change>> = [[]]
+  for fact in facts {
+    cost = fact.cost else continue
+    before = copy all
+    for to in [true, false] {
+      if fact.truth != to {
+        all += before.map(changes => changes + [Change { name: fact.name, to, cost }])
+      }
+    }
+  }
+
+  all
+}
+
+pub fn after_changes(facts: [Fact], changes: [Change]) -> List<Fact> {
+  facts.map(fact => {
+    change = changes.first_where(each => each.name == fact.name) else return fact
+    Fact { ..fact, truth: change.to }
+  })
 }
