@@ -3,7 +3,7 @@
 
 pub module
 
-part rules, search
+part rules, search, questions
 
 // A rule that has been checked to use each condition once. Every answer relies on that, because it
 // lets each part of a group be worked out without looking at the others.
@@ -58,4 +58,22 @@ pub type Reversal = possible(Plan) | impossible | undecided
 pub fn Assessment.reversal(self) -> Reversal {
   outcome = @verdict() else return :undecided
   :possible(@cheapest_way_to(not outcome) else return :impossible)
+}
+
+// Returns the names of the unknown facts that could still change the verdict, in the rule's order.
+pub fn Assessment.questions(self) -> List<Text> {
+  var questions = List<Text>()
+  _ = add_questions(@rule, edit questions)
+  questions
+}
+
+pub data NoSuchFact { name: Text }
+
+NoSuchFact is Shown {
+  fn text(self) -> Text { "the rule has no fact called \"{@name}\"" }
+}
+
+// Records the answer to a question, or a change to a fact.
+pub fn Assessment.set(edit self, name: Str, truth: Truth) fails NoSuchFact {
+  if not set_truth(edit @rule, name, truth) { fail NoSuchFact { name } }
 }

@@ -113,3 +113,10 @@ pub fn after_changes(facts: [Fact], changes: [Change]) -> List<Fact> {
     Fact { ..fact, truth: change.to }
   })
 }
+
+// Whether the rule's outcome hangs on this fact alone, in some world that's still possible.
+pub fn could_matter(rule: Rule, name: Text) -> Bool {
+  worlds(facts_in(rule)).any(world => {
+    is_met(rule, world + [name]) != is_met(rule, world.filter(other => other != name))
+  })
+}

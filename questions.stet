@@ -1,0 +1,43 @@
+// Finds the unknown facts that could still matter, and records their answers.
+
+part of verdict
+
+// Adds the rule's unknown facts that could still change its verdict, and returns that verdict. They
+// are the ones with no settled group around them, since any open part of an open group can tip it.
+fn add_questions(rule: Rule, edit questions: List<Text>) -> Truth {
+  match rule {
+    :fact(fact) => {
+      if fact.truth is none { questions.push(fact.name) }
+      fact.truth
+    }
+    :negated(inner) => opposite(add_questions(inner, edit questions))
+    :group(quorum, parts) => {
+      size_before = questions.size
+      var truths = List<Truth>()
+      for part in parts { truths.push(add_questions(part, edit questions)) }
+
+      truth = quorum.verdict(truths)
+      if truth is not none { questions.truncate(size_before) }
+      truth
+    }
+  }
+}
+
+// Returns false if the rule has no fact with that name.
+fn set_truth(edit rule: Rule, name: Str, truth: Truth) -> Bool {
+  match edit rule {
+    :fact(fact) => {
+      if fact.name != name { return false }
+      fact.truth = truth
+      true
+    }
+    :negated(inner) => set_truth(edit inner, name, truth)
+    :group(_, parts) => {
+      for edit part in parts {
+        if set_truth(edit part, name, truth) { return true }
+      }
+
+      false
+    }
+  }
+}
