@@ -3,7 +3,7 @@
 
 pub module
 
-part rules, search, questions
+part rules, search, questions, outline
 
 // A rule that has been checked to use each condition once. Every answer relies on that, because it
 // lets each part of a group be worked out without looking at the others.

@@ -1,0 +1,25 @@
+import verdict { all_of, any_of, at_least, fact, negated, unknown }
+
+test "a rule prints as an outline, with a verdict on each line" {
+  rule = all_of([
+    negated(any_of([fact("a", false), fact("b", unknown)])),
+    at_least(1, [fact("c", true), negated(fact("d", true))]),
+  ])
+
+  expect "{rule}" == """
+    all of these: unknown
+      not this: unknown
+        any of these: unknown
+          a: no
+          b: unknown
+      at least 1 of these: yes
+        c: yes
+        not this: no
+          d: yes
+    """
+}
+
+test "a lone fact or an empty group is one line" {
+  expect "{fact("a", true)}" == "a: yes"
+  expect "{any_of([])}" == "any of these: no"
+}
