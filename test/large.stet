@@ -1,0 +1,51 @@
+// Runs very wide and very deep rules through every call, and checks the answers.
+
+import verdict { Assessment, Rule, all_of, any_of, at_least, fact, negated, unknown }
+
+data WrongAnswer { call: Text }
+
+fn check(call: Str, is_right: Bool) {
+  if not is_right { fail WrongAnswer { call } }
+}
+
+// Half of the facts are needed, and the costs are the numbers below `size`, shuffled.
+fn try_wide_rule(size: Size) {
+  half = size / 2
+  refused =
+    Assessment(at_least(half, List.filled_by(size, i => fact("f{i}", false, i * 7919 % size))))
+  check("verdict", refused.verdict() == false)
+  check("reason", refused.reason()?.facts().size == half + 1)
+  check(
+    "reversal",
+    refused.reversal() is :possible(plan) and plan.total_cost == half * (half - 1) / 2,
+  )
+  check("outline", "{refused.rule}".lines().size == size + 1)
+
+  var open = Assessment(at_least(half, List.filled_by(size, i => fact("f{i}", unknown))))
+  open.set("f{size - 1}", true)
+  check("questions", open.questions().size == size - 1)
+}
+
+// Each level needs one more fact, so every answer is as deep as the rule.
+fn chain(depth: Size, truth: Bool?) -> Rule {
+  var rule = all_of([])
+  for i in 0..depth { rule = all_of([rule, fact("f{i}", truth, cost: 1)]) }
+  rule
+}
+
+fn try_deep_rule(depth: Size) {
+  granted = Assessment(chain(depth, true))
+  check("reason", granted.reason() == granted.rule)
+  check("reversal", granted.reversal() is :possible(plan) and plan.total_cost == 1)
+  check("outline", "{granted.rule}".lines().size == 2 * depth + 1)
+
+  var open = Assessment(chain(depth, unknown))
+  check("cheapest_way_to", open.cheapest_way_to(true)?.total_cost == depth)
+  open.set("f0", true)
+  check("questions", open.questions().size == depth - 1)
+}
+
+fn main() {
+  try_wide_rule(1_000_000)
+  try_deep_rule(5_000)
+}
