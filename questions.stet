@@ -24,7 +24,11 @@ fn add_questions(rule: Rule, edit questions: List<Text>) -> Truth {
 }
 
 // Returns false if the rule has no fact with that name.
+// allow(deep-input): it goes only as deep as the rule that the caller built
 fn set_truth(edit rule: Rule, name: Str, truth: Truth) -> Bool {
+  claim terminates
+  claim names_in(rule) == names_in(old rule)
+
   match edit rule {
     :fact(fact) => {
       if fact.name != name { return false }
@@ -33,11 +37,18 @@ fn set_truth(edit rule: Rule, name: Str, truth: Truth) -> Bool {
     }
     :negated(inner) => set_truth(edit inner, name, truth)
     :group(_, parts) => {
-      for edit part in parts {
-        if set_truth(edit part, name, truth) { return true }
+      spec before = parts
+      var is_found = false
+      for at in 0..parts.size {
+        invariant parts.size == before.size
+        invariant every i, part in parts { names_in(part) == names_in(before[i]) }
+
+        is_found = set_truth(edit parts[at], name, truth)
+        if is_found { break }
       }
 
-      false
+      proof flat_map_same(parts, part => names_in(part), before, part => names_in(part))
+      is_found
     }
   }
 }

@@ -35,12 +35,16 @@ pub fn at_least(count: Size, take parts: List<Rule>) -> Rule { :group(:at_least(
 
 // Returns the rule's facts, in the order that they're written.
 pub fn Rule.facts(self) -> List<Fact> {
+  claim result == facts_in(self)
+
   var facts = List<Fact>()
   add_facts(self, edit facts)
   facts
 }
 
 fn add_facts(rule: Rule, edit facts: List<Fact>) {
+  claim facts == old facts + facts_in(rule)
+
   match rule {
     :fact(fact) => facts.push(fact)
     :negated(inner) => add_facts(inner, edit facts)
@@ -70,6 +74,8 @@ fn Quorum.verdict(self, truths: [Truth]) -> Truth {
 fn opposite(truth: Truth) -> Truth { truth.map(known => not known) }
 
 fn evaluate(rule: Rule) -> Truth {
+  claim result == verdict_after(rule, [])
+
   match rule {
     :fact(fact) => fact.truth
     :negated(inner) => opposite(evaluate(inner))

@@ -3,11 +3,13 @@
 
 pub module
 
-part rules, search, questions, outline
+part rules, meaning, search, questions, outline
+part proofs/verdicts
 
 // A rule that has been checked to use each condition once. Every answer relies on that, because it
 // lets each part of a group be worked out without looking at the others.
 pub type Assessment { pub readonly rule: Rule }
+  claim names_differ(facts_in(@rule))
 
 pub data RepeatedFact { name: Text }
 
@@ -16,8 +18,17 @@ RepeatedFact is Shown {
 }
 
 pub fn Assessment.new(take rule: Rule) -> Assessment fails RepeatedFact {
+  claim succeeds == names_differ(facts_in(old rule))
+  claim if succeeds { result.rule == old rule }
+
   var seen = Set<Text>()
-  for fact in rule.facts() {
+  facts = rule.facts()
+  for at, fact in facts {
+    invariant names_differ(facts[..at])
+    invariant every name: Text {
+      seen.has(name) == facts[..at].any(earlier => earlier.name == name)
+    }
+
     if seen.has(fact.name) { fail RepeatedFact { name: fact.name } }
     seen.add(fact.name)
   }
@@ -26,7 +37,14 @@ pub fn Assessment.new(take rule: Rule) -> Assessment fails RepeatedFact {
 }
 
 // Returns whether the rule is met, or `unknown` if that depends on facts that aren't known yet.
-pub fn Assessment.verdict(self) -> Truth { evaluate(@rule) }
+pub fn Assessment.verdict(self) -> Truth {
+  claim (result == true) == forces(facts_in(@rule), [], @rule, true)
+  claim (result == false) == forces(facts_in(@rule), [], @rule, false)
+
+  proof verdict_is_exact(@rule, [], true)
+  proof verdict_is_exact(@rule, [], false)
+  evaluate(@rule)
+}
 
 // Returns the rule, pruned to the fewest facts that force its verdict whatever the others are.
 // Returns none if the verdict is unknown.
@@ -75,5 +93,8 @@ NoSuchFact is Shown {
 
 // Records the answer to a question, or a change to a fact.
 pub fn Assessment.set(edit self, name: Str, truth: Truth) fails NoSuchFact {
-  if not set_truth(edit @rule, name, truth) { fail NoSuchFact { name } }
+  proof names_are_of_facts(@rule)
+  is_found = set_truth(edit @rule, name, truth)
+  proof names_are_of_facts(@rule)
+  if not is_found { fail NoSuchFact { name } }
 }
