@@ -3,7 +3,7 @@
 part of verdict
 
 // One way that all the facts could be.
-pub spec data World { true_names: SpecSet<Text> }
+pub spec data World { true_names: List<Text> }
 
 pub spec fn is_met(rule: Rule, world: World) -> Bool {
   match rule {
@@ -58,4 +58,40 @@ pub spec fn forces(facts: [Fact], changes: [Change], rule: Rule, outcome: Bool) 
   every world: World {
     if is_possible(world, facts, changes) { is_met(rule, world) == outcome }
   }
+}
+
+// Whether a world is possible with this fact either way, and the fact then decides the outcome.
+pub spec fn hangs_on(name: Text, rule: Rule, world: World) -> Bool {
+  other = flipped(world, name)
+  is_possible(world, facts_in(rule), [])
+    and is_possible(other, facts_in(rule), [])
+    and is_met(rule, world) != is_met(rule, other)
+}
+
+pub spec fn flipped(world: World, name: Text) -> World {
+  names = world.true_names
+  World {
+    true_names: if names.has(name) { names.filter(other => other != name) } else { names + [name] },
+  }
+}
+
+pub spec fn could_matter(name: Text, rule: Rule) -> Bool {
+  any world: World { hangs_on(name, rule, world) }
+}
+
+// Whether any two possible worlds that give the same answers give the rule the same outcome.
+pub spec fn are_enough_to_decide(questions: [Text], rule: Rule) -> Bool {
+  every a: World {
+    every b: World {
+      if is_possible(a, facts_in(rule), [])
+          and is_possible(b, facts_in(rule), [])
+          and answer_alike(questions, a, b) {
+        is_met(rule, a) == is_met(rule, b)
+      }
+    }
+  }
+}
+
+pub spec fn answer_alike(questions: [Text], a: World, b: World) -> Bool {
+  every name in questions { a.true_names.has(name) == b.true_names.has(name) }
 }

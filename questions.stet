@@ -5,6 +5,9 @@ part of verdict
 // Adds the rule's unknown facts that could still change its verdict, and returns that verdict. They
 // are the ones with no settled group around them, since any open part of an open group can tip it.
 fn add_questions(rule: Rule, edit questions: List<Text>) -> Truth {
+  claim result == verdict_after(rule, [])
+  claim questions == old questions + open_names(rule)
+
   match rule {
     :fact(fact) => {
       if fact.truth is none { questions.push(fact.name) }
@@ -14,7 +17,12 @@ fn add_questions(rule: Rule, edit questions: List<Text>) -> Truth {
     :group(quorum, parts) => {
       size_before = questions.size
       var truths = List<Truth>()
-      for part in parts { truths.push(add_questions(part, edit questions)) }
+      for at, part in parts {
+        invariant truths == parts[..at].map(done => verdict_after(done, []))
+        invariant questions == old questions + parts[..at].flat_map(done => open_names(done))
+
+        truths.push(add_questions(part, edit questions))
+      }
 
       truth = quorum.verdict(truths)
       if truth is not none { questions.truncate(size_before) }

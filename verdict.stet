@@ -4,7 +4,7 @@
 pub module
 
 part rules, meaning, search, questions, outline
-part proofs/verdicts
+part proofs/verdicts, proofs/questions
 
 // A rule that has been checked to use each condition once. Every answer relies on that, because it
 // lets each part of a group be worked out without looking at the others.
@@ -80,6 +80,10 @@ pub fn Assessment.reversal(self) -> Reversal {
 
 // Returns the names of the unknown facts that could still change the verdict, in the rule's order.
 pub fn Assessment.questions(self) -> List<Text> {
+  claim every name in result { could_matter(name, @rule) }
+  claim are_enough_to_decide(result, @rule)
+
+  proof open_names_are_the_questions(@rule)
   var questions = List<Text>()
   _ = add_questions(@rule, edit questions)
   questions

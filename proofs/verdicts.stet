@@ -79,11 +79,11 @@ proof fn only_its_facts_count(rule: Rule, a: World, b: World) {
 
 // Takes each part's facts from that part's own world.
 spec fn combined(parts: [Rule], worlds: [World]) -> World {
-  if parts.size == 0 or worlds.size < parts.size { return World { true_names: SpecSet<Text>() } }
+  if parts.size == 0 or worlds.size < parts.size { return World { true_names: [] } }
   last = parts.size - 1
-  names = SpecSet.of(facts_in(parts[last]).map(fact => fact.name))
-  others = combined(parts[..last], worlds).true_names.difference(names)
-  World { true_names: others.union(worlds[last].true_names.intersection(names)) }
+  names = facts_in(parts[last]).map(fact => fact.name)
+  others = combined(parts[..last], worlds).true_names.filter(name => not names.has(name))
+  World { true_names: others + worlds[last].true_names.filter(name => names.has(name)) }
 }
 
 spec fn are_apart(parts: [Rule]) -> Bool {
@@ -127,15 +127,8 @@ proof fn worlds_combine(parts: [Rule], worlds: [World], changes: [Change]) {
 // The world in which every unknown fact pushes the rule toward `outcome`.
 spec fn leaning(rule: Rule, changes: [Change], outcome: Bool) -> World {
   match rule {
-    :fact(fact) => {
-      nothing = SpecSet<Text>()
-      World {
-        true_names: if truth_after(fact, changes) else outcome {
-          nothing.with_key(fact.name)
-        } else {
-          nothing
-        },
-      }
+    :fact(fact) => World {
+      true_names: if truth_after(fact, changes) else outcome { [fact.name] } else { [] },
     }
     :negated(inner) => leaning(inner, changes, not outcome)
     :group(_, parts) => combined(parts, parts.map(part => leaning(part, changes, outcome)))
