@@ -35,6 +35,8 @@ fn Pricing.price(self, fact: Fact, wanted: Bool) -> Price? {
 // Returns the cheapest pruning that forces `outcome`, or none if nothing can force it. No two parts
 // of a group share a fact, so a group's cheapest pruning is made of its parts' cheapest ones.
 fn prune(rule: Rule, outcome: Bool, pricing: Pricing) -> Pruning? {
+  claim if result is some(pruning) { is_sound(pruning, rule, outcome, pricing) }
+
   match rule {
     :fact(fact) => Pruning { rule, price: try pricing.price(fact, outcome) }
     :negated(inner) => {
@@ -42,25 +44,46 @@ fn prune(rule: Rule, outcome: Bool, pricing: Pricing) -> Pruning? {
       Pruning { rule: :negated(take pruning.rule), price: pruning.price }
     }
     :group(quorum, parts) => {
-      prune_group(quorum, parts.map(part => prune(part, outcome, pricing)), outcome)
+      var options = List<Pruning?>()
+      for at, part in parts {
+        invariant options.size == at
+        invariant every i, option in options {
+          if option is some(found) { is_sound(found, parts[i], outcome, pricing) }
+        }
+
+        options.push(prune(part, outcome, pricing))
+      }
+
+      prices: List<Price?> = options.map(option => option?.price)
+      is_kept = try pick_cheapest(prices, quorum.parts_needed(parts.size, outcome))
+      spec all_options = options
+      pruning = regroup(quorum.after_pruning(outcome), options, is_kept)
+      proof group_is_sound(quorum, parts, outcome, pricing, all_options, is_kept, pruning)
+      pruning
     }
   }
 }
 
-// Keeps just as many of a group's parts as it needs, given the cheapest pruning of each.
-fn prune_group(quorum: Quorum, take options: List<Pruning?>, outcome: Bool) -> Pruning? {
-  prices: List<Price?> = options.map(option => option?.price)
-  is_kept = try pick_cheapest(prices, quorum.parts_needed(options.size, outcome))
+// Makes a group of the options that are kept.
+fn regroup(quorum: Quorum, take options: List<Pruning?>, is_kept: [Bool]) -> Pruning {
+  require is_kept.size == options.size
+  claim result.rule is :group(same, parts)
+    and same == quorum
+    and parts == kept_rules(old options, is_kept)
+  claim result.price.cost == kept_cost(old options, is_kept)
 
   var kept = List<Rule>(), price = free
   for at, option in take options {
+    invariant kept == kept_rules((old options)[..at], is_kept)
+    invariant price.cost == kept_cost((old options)[..at], is_kept)
+
     if is_kept[at] and take option is some(pruning) {
       price = price.plus(pruning.price)
       kept.push(take pruning.rule)
     }
   }
 
-  Pruning { rule: :group(quorum.after_pruning(outcome), kept), price }
+  Pruning { rule: :group(quorum, kept), price }
 }
 
 // A failed "at least 3 of 5" is explained by three parts that failed. It needed one of those three,
@@ -72,6 +95,10 @@ fn Quorum.after_pruning(self, outcome: Bool) -> Quorum {
 // Marks the `count` lowest prices, and the earliest of those that tie. Returns none if there aren't
 // that many.
 fn pick_cheapest(prices: [Price?], count: Int) -> List<Bool>? {
+  require count >= 0
+  claim (result is none) == (prices.count(option => option is not none) < count)
+  claim if result is some(picks) { picks_cheapest(picks, prices, count) }
+
   if count == 0 { return List.filled(prices.size, false) }
 
   var ranked = prices.filter_map(price => price)
@@ -80,7 +107,22 @@ fn pick_cheapest(prices: [Price?], count: Int) -> List<Bool>? {
   cutoff = ranked[count - 1]
 
   var is_picked = List<Bool>(), ties_left = count - ranked.count(price => price < cutoff)
-  for option in prices {
+  proof cutoff_splits(ranked, count)
+  proof ranked_counts(prices, ranked, cutoff)
+  spec ties = ties_left
+  for at, option in prices {
+    invariant is_picked.size == at
+    invariant ties_left == max(ties - prices[..at].count(each => each == cutoff), 0)
+    invariant is_picked.count(pick => pick)
+      == prices[..at].count(each => each is some(price) and price < cutoff) + ties - ties_left
+    invariant every i, pick in is_picked {
+      if prices[i] is some(price) {
+        if pick { price.cost <= cutoff.cost } else { price.cost >= cutoff.cost }
+      } else {
+        not pick
+      }
+    }
+
     if option == cutoff and ties_left > 0 {
       ties_left -= 1
       is_picked.push(true)

@@ -4,7 +4,7 @@
 pub module
 
 part rules, meaning, search, questions, outline
-part proofs/verdicts, proofs/questions
+part proofs/verdicts, proofs/questions, proofs/reasons
 
 // A rule that has been checked to use each condition once. Every answer relies on that, because it
 // lets each part of a group be worked out without looking at the others.
@@ -49,8 +49,18 @@ pub fn Assessment.verdict(self) -> Truth {
 // Returns the rule, pruned to the fewest facts that force its verdict whatever the others are.
 // Returns none if the verdict is unknown.
 pub fn Assessment.reason(self) -> Rule? {
+  claim (result is none) == (@verdict() is none)
+  claim if result is some(reason) {
+    every fact in facts_in(reason) { facts_in(@rule).has(fact) and fact.truth is not none }
+  }
+
+  claim if result is some(reason) and @verdict() is some(outcome) {
+    forces(facts_in(reason), [], @rule, outcome) and forces(facts_in(reason), [], reason, outcome)
+  }
+
   outcome = try @verdict()
   pruning = prune(@rule, outcome, :per_fact) else panic("the known facts force a known verdict")
+  proof pruning_is_a_reason(pruning, @rule, outcome)
   take pruning.rule
 }
 
