@@ -95,3 +95,20 @@ pub spec fn are_enough_to_decide(questions: [Text], rule: Rule) -> Bool {
 pub spec fn answer_alike(questions: [Text], a: World, b: World) -> Bool {
   every name in questions { a.true_names.has(name) == b.true_names.has(name) }
 }
+
+// Whether each change is to one of these facts that isn't fixed, and at that fact's cost.
+pub spec fn are_allowed(changes: [Change], facts: [Fact]) -> Bool {
+  every change in changes {
+    any fact in facts { fact.name == change.name and fact.cost == change.cost }
+  }
+}
+
+pub spec fn is_a_way_to(outcome: Bool, changes: [Change], rule: Rule) -> Bool {
+  are_allowed(changes, facts_in(rule)) and forces(facts_in(rule), changes, rule, outcome)
+}
+
+// Whether a plan brings the outcome about, and its total is what its changes cost.
+pub spec fn works(plan: Plan, outcome: Bool, rule: Rule) -> Bool {
+  is_a_way_to(outcome, plan.changes, rule)
+    and plan.total_cost == plan.changes.sum(change => change.cost)
+}

@@ -136,12 +136,25 @@ fn pick_cheapest(prices: [Price?], count: Int) -> List<Bool>? {
 
 // Adds the changes that would bring every fact of a pruned rule in line with `outcome`.
 fn add_changes(pruned: Rule, outcome: Bool, edit changes: List<Change>) {
+  proved require every need in needs(pruned, outcome) {
+    can_rely_on(need.fact, need.wanted, :per_change)
+  }
+
+  claim changes == old changes + changes_for(needs(pruned, outcome))
+
   match pruned {
     :fact(fact) => if fact.truth != outcome {
+      prove fact.cost is not none  // So the panic below can't happen.
       cost = fact.cost else panic("a pruning never relies on changing a fixed fact")
       changes.push(Change { name: fact.name, to: outcome, cost })
     }
     :negated(inner) => add_changes(inner, not outcome, edit changes)
-    :group(_, parts) => for part in parts { add_changes(part, outcome, edit changes) }
+    :group(_, parts) => for at, part in parts {
+      invariant changes
+        == old changes + changes_for(parts[..at].flat_map(done => needs(done, outcome)))
+
+      add_changes(part, outcome, edit changes)
+      proof changes_join(parts[..at].flat_map(done => needs(done, outcome)), needs(part, outcome))
+    }
   }
 }

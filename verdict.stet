@@ -4,7 +4,7 @@
 pub module
 
 part rules, meaning, search, questions, outline
-part proofs/verdicts, proofs/questions, proofs/reasons
+part proofs/verdicts, proofs/questions, proofs/reasons, proofs/plans
 
 // A rule that has been checked to use each condition once. Every answer relies on that, because it
 // lets each part of a group be worked out without looking at the others.
@@ -73,7 +73,10 @@ pub data Plan { changes: List<Change>, total_cost: i128 }
 // Returns the cheapest changes that would make the verdict `outcome`, however the facts that are
 // still unknown turn out. Returns none if the fixed facts rule that out.
 pub fn Assessment.cheapest_way_to(self, outcome: Bool) -> Plan? {
+  claim if result is some(plan) { works(plan, outcome, @rule) }
+
   pruning = try prune(@rule, outcome, :per_change)
+  proof pruning_is_a_plan(pruning, @rule, outcome)
   var changes = List<Change>()
   add_changes(pruning.rule, outcome, edit changes)
   Plan { changes, total_cost: pruning.price.cost }
@@ -84,6 +87,11 @@ pub type Reversal = possible(Plan) | impossible | undecided
 
 // Returns the cheapest changes that would turn a yes into a no, or a no into a yes.
 pub fn Assessment.reversal(self) -> Reversal {
+  claim (result is :undecided) == (@verdict() is none)
+  claim if result is :possible(plan) and @verdict() is some(outcome) {
+    works(plan, not outcome, @rule)
+  }
+
   outcome = @verdict() else return :undecided
   :possible(@cheapest_way_to(not outcome) else return :impossible)
 }

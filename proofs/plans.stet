@@ -1,0 +1,66 @@
+// Why the changes that a pruning calls for force its outcome.
+
+part of verdict
+
+spec fn changes_for(all: [Need]) -> [Change] {
+  if all.size == 0 { return [] }
+  need = all[all.size - 1]
+  before = changes_for(all[..all.size - 1])
+  if need.fact.truth == need.wanted { return before }
+  before + [Change { name: need.fact.name, to: need.wanted, cost: need.fact.cost else 0 }]
+}
+
+proof fn changes_join(a: [Need], b: [Need]) {
+  claim changes_for(a + b) == changes_for(a) + changes_for(b)
+
+  if b.size > 0 { changes_join(a, b[..b.size - 1]) }
+}
+
+proof fn changes_match_needs(all: [Need]) {
+  claim changes_for(all).sum(change => change.cost) == total_cost(all, :per_change)
+  claim every change in changes_for(all) {
+    any need in all {
+      need.fact.name == change.name
+        and need.wanted == change.to
+        and need.fact.truth != need.wanted
+        and (need.fact.cost else 0) == change.cost
+    }
+  }
+
+  claim every need in all {
+    need.fact.truth == need.wanted or changes_for(all).any(change => change.name == need.fact.name)
+  }
+
+  if all.size > 0 { changes_match_needs(all[..all.size - 1]) }
+}
+
+proof fn pruning_is_a_plan(pruning: Pruning, rule: Rule, outcome: Bool) {
+  require names_differ(facts_in(rule)), is_sound(pruning, rule, outcome, :per_change)
+
+  spec kept = needs(pruning.rule, outcome)
+  spec changes = changes_for(kept)
+  claim is_a_way_to(outcome, changes, rule)
+  claim changes.sum(change => change.cost) == pruning.price.cost
+
+  needs_are_of_facts(rule, outcome)
+  changes_match_needs(kept)
+  prove every need in kept { facts_in(rule).has(need.fact) }
+
+  // No condition is used twice, so no fact is needed both ways.
+  prove every a in needs(rule, outcome) {
+    every b in needs(rule, outcome) {
+      if a.fact.name == b.fact.name { a == b }
+    }
+  }
+
+  prove every a in kept {
+    every b in kept {
+      if a.fact.name == b.fact.name { a == b }
+    }
+  }
+
+  prove every need in kept { truth_after(need.fact, changes) == need.wanted }
+  prove every world: World {
+    if is_possible(world, facts_in(rule), changes) { meets(world, kept) }
+  }
+}
