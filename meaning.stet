@@ -112,3 +112,14 @@ pub spec fn works(plan: Plan, outcome: Bool, rule: Rule) -> Bool {
   is_a_way_to(outcome, plan.changes, rule)
     and plan.total_cost == plan.changes.sum(change => change.cost)
 }
+
+// Whether every way to the outcome costs at least `total`.
+pub spec fn none_is_cheaper(total: Int, outcome: Bool, rule: Rule) -> Bool {
+  every changes: List<Change> {
+    if is_a_way_to(outcome, changes, rule) { total <= changes.sum(change => change.cost) }
+  }
+}
+
+pub spec fn is_out_of_reach(outcome: Bool, rule: Rule) -> Bool {
+  every changes: List<Change> { not is_a_way_to(outcome, changes, rule) }
+}

@@ -36,6 +36,7 @@ fn Pricing.price(self, fact: Fact, wanted: Bool) -> Price? {
 // of a group share a fact, so a group's cheapest pruning is made of its parts' cheapest ones.
 fn prune(rule: Rule, outcome: Bool, pricing: Pricing) -> Pruning? {
   claim if result is some(pruning) { is_sound(pruning, rule, outcome, pricing) }
+  claim is_cheapest(result?.price, rule, outcome, pricing)
 
   match rule {
     :fact(fact) => Pruning { rule, price: try pricing.price(fact, outcome) }
@@ -51,14 +52,28 @@ fn prune(rule: Rule, outcome: Bool, pricing: Pricing) -> Pruning? {
           if option is some(found) { is_sound(found, parts[i], outcome, pricing) }
         }
 
+        invariant every i, option in options {
+          is_cheapest(option?.price, parts[i], outcome, pricing)
+        }
+
         options.push(prune(part, outcome, pricing))
       }
 
       prices: List<Price?> = options.map(option => option?.price)
+      prove every i, option in options {
+        if option is some(found) { found.price.cost >= 0 }
+      } by {
+        if option is some(found) { price_is_not_negative(found, parts[i], outcome, pricing) }
+      }
+
+      proof group_has_no_rival(quorum, parts, prices, outcome, pricing)
       is_kept = try pick_cheapest(prices, quorum.parts_needed(parts.size, outcome))
       spec all_options = options
       pruning = regroup(quorum.after_pruning(outcome), options, is_kept)
       proof group_is_sound(quorum, parts, outcome, pricing, all_options, is_kept, pruning)
+      proof group_is_cheapest(
+        quorum, parts, all_options, prices, is_kept, outcome, pricing, pruning.price,
+      )
       pruning
     }
   }

@@ -4,7 +4,7 @@
 pub module
 
 part rules, meaning, search, questions, outline
-part proofs/verdicts, proofs/questions, proofs/reasons, proofs/plans
+part proofs/verdicts, proofs/questions, proofs/reasons, proofs/plans, proofs/costs
 
 // A rule that has been checked to use each condition once. Every answer relies on that, because it
 // lets each part of a group be worked out without looking at the others.
@@ -59,7 +59,11 @@ pub fn Assessment.reason(self) -> Rule? {
   }
 
   outcome = try @verdict()
-  pruning = prune(@rule, outcome, :per_fact) else panic("the known facts force a known verdict")
+  found = prune(@rule, outcome, :per_fact)
+
+  // So the panic below can't happen.
+  proof known_verdict_has_a_reason(found?.price, @rule, outcome)
+  pruning = take found else panic("the known facts force a known verdict")
   proof pruning_is_a_reason(pruning, @rule, outcome)
   take pruning.rule
 }
@@ -73,9 +77,15 @@ pub data Plan { changes: List<Change>, total_cost: i128 }
 // Returns the cheapest changes that would make the verdict `outcome`, however the facts that are
 // still unknown turn out. Returns none if the fixed facts rule that out.
 pub fn Assessment.cheapest_way_to(self, outcome: Bool) -> Plan? {
-  claim if result is some(plan) { works(plan, outcome, @rule) }
+  claim if result is some(plan) {
+    works(plan, outcome, @rule) and none_is_cheaper(plan.total_cost, outcome, @rule)
+  } else {
+    is_out_of_reach(outcome, @rule)
+  }
 
-  pruning = try prune(@rule, outcome, :per_change)
+  found = prune(@rule, outcome, :per_change)
+  proof no_way_is_cheaper(found?.price, @rule, outcome)
+  pruning = try found
   proof pruning_is_a_plan(pruning, @rule, outcome)
   var changes = List<Change>()
   add_changes(pruning.rule, outcome, edit changes)
@@ -87,9 +97,12 @@ pub type Reversal = possible(Plan) | impossible | undecided
 
 // Returns the cheapest changes that would turn a yes into a no, or a no into a yes.
 pub fn Assessment.reversal(self) -> Reversal {
-  claim (result is :undecided) == (@verdict() is none)
-  claim if result is :possible(plan) and @verdict() is some(outcome) {
-    works(plan, not outcome, @rule)
+  claim match result {
+    :possible(plan) => @verdict() is some(now)
+      and works(plan, not now, @rule)
+      and none_is_cheaper(plan.total_cost, not now, @rule)
+    :impossible => @verdict() is some(now) and is_out_of_reach(not now, @rule)
+    :undecided => @verdict() is none
   }
 
   outcome = @verdict() else return :undecided
