@@ -45,17 +45,12 @@ fn set_truth(edit rule: Rule, name: Str, truth: Truth) -> Bool {
     }
     :negated(inner) => set_truth(edit inner, name, truth)
     :group(_, parts) => {
-      spec before = parts
       var is_found = false
-      for at in 0..parts.size {
-        invariant parts.size == before.size
-        invariant every i, part in parts { names_in(part) == names_in(before[i]) }
-
-        is_found = set_truth(edit parts[at], name, truth)
+      for edit part in parts {
+        is_found = set_truth(edit part, name, truth)
         if is_found { break }
       }
 
-      proof flat_map_same(parts, part => names_in(part), before, part => names_in(part))
       is_found
     }
   }

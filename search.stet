@@ -48,23 +48,11 @@ fn prune(rule: Rule, outcome: Bool, pricing: Pricing) -> Pruning? {
       var options = List<Pruning?>()
       for at, part in parts {
         invariant options.size == at
-        invariant every i, option in options {
-          if option is some(found) { is_sound(found, parts[i], outcome, pricing) }
-        }
-
-        invariant every i, option in options {
-          is_cheapest(option?.price, parts[i], outcome, pricing)
-        }
 
         options.push(prune(part, outcome, pricing))
       }
 
       prices: List<Price?> = options.map(option => option?.price)
-      prove every i, option in options {
-        if option is some(found) { found.price.cost >= 0 }
-      } by {
-        if option is some(found) { price_is_not_negative(found, parts[i], outcome, pricing) }
-      }
 
       proof group_has_no_rival(quorum, parts, prices, outcome, pricing)
       is_kept = try pick_cheapest(prices, quorum.parts_needed(parts.size, outcome))
@@ -90,7 +78,6 @@ fn regroup(quorum: Quorum, take options: List<Pruning?>, is_kept: [Bool]) -> Pru
   var kept = List<Rule>(), price = free
   for at, option in take options {
     invariant kept == kept_rules((old options)[..at], is_kept)
-    invariant price.cost == kept_cost((old options)[..at], is_kept)
 
     if is_kept[at] and take option is some(pruning) {
       price = price.plus(pruning.price)

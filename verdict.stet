@@ -24,7 +24,6 @@ pub fn Assessment.new(take rule: Rule) -> Assessment fails RepeatedFact {
   var seen = Set<Text>()
   facts = rule.facts()
   for at, fact in facts {
-    invariant names_differ(facts[..at])
     invariant every name: Text {
       seen.has(name) == facts[..at].any(earlier => earlier.name == name)
     }
@@ -42,7 +41,7 @@ pub fn Assessment.verdict(self) -> Truth {
   claim (result == false) == forces(facts_in(@rule), [], @rule, false)
 
   proof verdict_is_exact(@rule, [], true)
-  proof verdict_is_exact(@rule, [], false)
+  proof verdict_is_exact(@rule, [], false)  // The same, for a no.
   evaluate(@rule)
 }
 
@@ -129,7 +128,5 @@ NoSuchFact is Shown {
 // Records the answer to a question, or a change to a fact.
 pub fn Assessment.set(edit self, name: Str, truth: Truth) fails NoSuchFact {
   proof names_are_of_facts(@rule)
-  is_found = set_truth(edit @rule, name, truth)
-  proof names_are_of_facts(@rule)
-  if not is_found { fail NoSuchFact { name } }
+  if not set_truth(edit @rule, name, truth) { fail NoSuchFact { name } }
 }

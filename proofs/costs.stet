@@ -117,13 +117,8 @@ proof fn rival_pays_for_parts(
     }
   }
 
-  group_facts(parts)
   prove every part in parts {
     if verdict_after(part, changes) == outcome { is_rival(changes, part, outcome, pricing) }
-  }
-
-  prove every i, part in parts {
-    if verdict_after(part, changes) == outcome { prices[i] is not none }
   }
 }
 
@@ -174,11 +169,6 @@ proof fn group_is_cheapest(
   }
 }
 
-proof fn price_is_not_negative(pruning: Pruning, rule: Rule, outcome: Bool, pricing: Pricing) {
-  require is_sound(pruning, rule, outcome, pricing)
-  claim pruning.price.cost >= 0
-}
-
 // No two facts share a name, so no change is billed twice.
 proof fn bill_is_covered(facts: [Fact], changes: [Change]) {
   require names_differ(facts)
@@ -193,19 +183,6 @@ proof fn bill_is_covered(facts: [Fact], changes: [Change]) {
   if facts.size > 0 {
     last = facts.size - 1
     bill_is_covered(facts[..last], changes)
-    spec on_last =
-      changes.sum(change => if change.name == facts[last].name { change.cost } else { 0 })
-    prove bill([facts[last]], changes, :per_change) <= on_last
-    prove every change in changes {
-      is_to_one_of(facts, change)
-        == (is_to_one_of(facts[..last], change) or change.name == facts[last].name)
-    }
-
-    prove every change in changes {
-      not (is_to_one_of(facts[..last], change) and change.name == facts[last].name)
-    }
-
-    prove spent_on(facts, changes) == spent_on(facts[..last], changes) + on_last
   }
 }
 
@@ -223,11 +200,6 @@ proof fn way_is_a_rival(changes: [Change], rule: Rule, outcome: Bool) {
   claim bill(facts_in(rule), changes, :per_change) <= changes.sum(change => change.cost)
 
   verdict_is_exact(rule, changes, outcome)
-  prove every fact in facts_in(rule) {
-    every change in changes {
-      if change.name == fact.name { fact.cost == change.cost }
-    }
-  }
 
   bill_is_covered(facts_in(rule), changes)
 }
@@ -253,5 +225,6 @@ proof fn known_verdict_has_a_reason(price: Price?, rule: Rule, outcome: Bool) {
   require verdict_after(rule, []) == outcome, is_cheapest(price, rule, outcome, :per_fact)
   claim price is not none
 
+  // Changing nothing already gives the outcome.
   prove is_rival(List<Change>(), rule, outcome, :per_fact)
 }

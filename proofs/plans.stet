@@ -44,7 +44,6 @@ proof fn pruning_is_a_plan(pruning: Pruning, rule: Rule, outcome: Bool) {
 
   needs_are_of_facts(rule, outcome)
   changes_match_needs(kept)
-  prove every need in kept { facts_in(rule).has(need.fact) }
 
   // No condition is used twice, so no fact is needed both ways.
   prove every a in needs(rule, outcome) {
@@ -59,6 +58,7 @@ proof fn pruning_is_a_plan(pruning: Pruning, rule: Rule, outcome: Bool) {
     }
   }
 
+  // So the changes leave each fact that's kept just as it's needed.
   prove every need in kept { truth_after(need.fact, changes) == need.wanted }
   prove every world: World {
     if is_possible(world, facts_in(rule), changes) { meets(world, kept) }

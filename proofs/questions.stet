@@ -18,7 +18,7 @@ proof fn open_names_decide(rule: Rule, a: World, b: World) {
 
   if verdict_after(rule, []) is not none {
     verdict_is_forced(rule, [], a)
-    verdict_is_forced(rule, [], b)
+    verdict_is_forced(rule, [], b)  // A settled rule comes out the same in both worlds.
     return
   }
 
@@ -26,7 +26,6 @@ proof fn open_names_decide(rule: Rule, a: World, b: World) {
     :fact(_) => {}
     :negated(inner) => open_names_decide(inner, a, b)
     :group(_, parts) => {
-      group_facts(parts)
       prove every part in parts { is_met(part, a) == is_met(part, b) } by {
         open_names_decide(part, a, b)
       }
@@ -60,10 +59,6 @@ proof fn flip_stays_in_part(parts: [Rule], at: Int, name: Text, world: World) {
 
   claim every i, part in parts {
     i == at or is_met(part, world) == is_met(part, flipped(world, name))
-  }
-
-  prove every i in 0..parts.size {
-    i == at or agree_on(facts_in(parts[i]), world, flipped(world, name))
   }
 
   prove every i in 0..parts.size {
@@ -136,12 +131,7 @@ proof fn open_name_matters(rule: Rule, name: Text) {
 
   match rule {
     :fact(_) => prove hangs_on(name, rule, World { true_names: [] })
-    :negated(inner) => {
-      open_name_matters(inner, name)
-      prove every world: World {
-        if hangs_on(name, inner, world) { hangs_on(name, rule, world) }
-      }
-    }
+    :negated(inner) => open_name_matters(inner, name)
     :group(quorum, parts) => {
       prove parts.any(part => open_names(part).has(name))
       at = parts.find_where(part => open_names(part).has(name)) else return

@@ -99,7 +99,6 @@ proof fn cutoff_splits(ranked: [Price], count: Int) {
   claim ranked.count(price => price < cutoff) < count
   claim ranked.count(price => price < cutoff) + ranked.count(price => price == cutoff) >= count
 
-  prove ranked[count - 1..].count(price => price < cutoff) == 0
   prove ranked[..count].count(price => price < cutoff)
       + ranked[..count].count(price => price == cutoff)
     == count
@@ -111,14 +110,7 @@ proof fn ranked_counts(prices: [Price?], ranked: [Price], cutoff: Price) {
     == prices.count(each => each is some(price) and price < cutoff)
   claim ranked.count(price => price == cutoff) == prices.count(each => each == cutoff)
 
-  permutation_counts(ranked, prices.filter_map(price => price), cutoff)
   present_counts(prices, cutoff)
-}
-
-proof fn permutation_counts(a: [Price], b: [Price], cutoff: Price) {
-  require is_permutation(a, b)
-  claim a.count(price => price < cutoff) == b.count(price => price < cutoff)
-  claim a.count(price => price == cutoff) == b.count(price => price == cutoff)
 }
 
 proof fn present_counts(prices: [Price?], cutoff: Price) {
@@ -260,7 +252,6 @@ proof fn pruning_is_a_reason(pruning: Pruning, rule: Rule, outcome: Bool) {
   claim forces(facts, [], rule, outcome) and forces(facts, [], pruning.rule, outcome)
 
   needs_are_of_facts(rule, outcome)
-  needs_are_of_facts(pruning.rule, outcome)
   prove every world: World {
     if is_possible(world, facts, []) { meets(world, needs(pruning.rule, outcome)) }
   }

@@ -47,7 +47,6 @@ proof fn verdict_is_forced(rule: Rule, changes: [Change], world: World) {
     :fact(_) => {}
     :negated(inner) => verdict_is_forced(inner, changes, world)
     :group(_, parts) => {
-      group_facts(parts)
       prove every part in parts {
         if verdict_after(part, changes) is some(outcome) { is_met(part, world) == outcome }
       } by {
@@ -69,7 +68,6 @@ proof fn only_its_facts_count(rule: Rule, a: World, b: World) {
     :fact(_) => {}
     :negated(inner) => only_its_facts_count(inner, a, b)
     :group(_, parts) => {
-      group_facts(parts)
       prove every part in parts { is_met(part, a) == is_met(part, b) } by {
         only_its_facts_count(part, a, b)
       }
@@ -111,7 +109,6 @@ proof fn worlds_combine(parts: [Rule], worlds: [World], changes: [Change]) {
   }
 
   parts_are_apart(parts)
-  group_facts(parts)
   spec world = combined(parts, worlds)
   prove every i in 0..parts.size { agree_on(facts_in(parts[i]), world, worlds[i]) } by {
     combined_agrees(parts, worlds, i)
@@ -120,8 +117,6 @@ proof fn worlds_combine(parts: [Rule], worlds: [World], changes: [Change]) {
   prove every i in 0..parts.size { is_met(parts[i], world) == is_met(parts[i], worlds[i]) } by {
     only_its_facts_count(parts[i], world, worlds[i])
   }
-
-  prove every part in parts { is_possible(world, facts_in(part), changes) }
 }
 
 // The world in which every unknown fact pushes the rule toward `outcome`.
