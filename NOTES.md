@@ -17,3 +17,9 @@
 5. I'm never told to change a fixed fact.
 6. I'm asked about an unknown only if it could still matter, and about every one that could.
 7. A rule that uses a condition twice is refused, since the answers above could be wrong for it.
+
+## Other rules
+- If a rule repeats several names, the failure gives the first repeat.
+- A `set` that fails changes nothing.
+- The cheapest way to the verdict that a rule already has is a plan with no changes.
+- An outline prints names as they are, so a name with a line break in it takes several lines.
