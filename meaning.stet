@@ -37,6 +37,15 @@ pub spec fn names_differ(facts: [Fact]) -> Bool {
   }
 }
 
+// Whether this is the name of the first fact that repeats an earlier one's name.
+pub spec fn is_first_repeat(name: Text, facts: [Fact]) -> Bool {
+  any at, fact in facts {
+    fact.name == name
+      and facts[..at].any(earlier => earlier.name == name)
+      and names_differ(facts[..at])
+  }
+}
+
 // What's known of a fact once the changes are made.
 pub spec fn truth_after(fact: Fact, changes: [Change]) -> Truth {
   if changes.find_where(change => change.name == fact.name) is some(at) {

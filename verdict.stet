@@ -20,6 +20,7 @@ RepeatedFact is Shown {
 pub fn Assessment.new(take rule: Rule) -> Assessment fails RepeatedFact {
   claim succeeds == names_differ(facts_in(old rule))
   claim if succeeds { result.rule == old rule }
+  claim if fails RepeatedFact { name } { is_first_repeat(name, facts_in(old rule)) }
 
   var seen = Set<Text>()
   facts = rule.facts()

@@ -28,6 +28,16 @@ test "a condition that's used twice is refused, wherever it is" {
   expect "{RepeatedFact { name: "a" }}" == "the rule uses \"a\" more than once"
 }
 
+test "a refusal names the first repeat, and not the first fact or the first that has a repeat" {
+  names = ["a", "b", "c", "d", "c", "b", "e"]
+  expect Assessment(all_of(names.map(name => fact(name, true)))) fails RepeatedFact { name: "c" }
+}
+
+test "a name is a repeat even if its truth and cost differ" {
+  rule = any_of([fact("a", true), fact("a", false, cost: 1)])
+  expect Assessment(rule) fails RepeatedFact { name: "a" }
+}
+
 test "names are compared exactly" {
   expect verdict_of(all_of([fact("a", true), fact("A", true), fact("", true)])) == true
 }
