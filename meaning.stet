@@ -46,6 +46,19 @@ pub spec fn is_first_repeat(name: Text, facts: [Fact]) -> Bool {
   }
 }
 
+pub spec fn has_fact_called(name: Str, rule: Rule) -> Bool {
+  facts_in(rule).any(fact => fact.name == name)
+}
+
+// The same rule, except for the truth of the fact that has exactly this name.
+pub spec fn with_answer(rule: Rule, name: Str, truth: Truth) -> Rule {
+  match rule {
+    :fact(fact) => if fact.name == name { :fact(Fact { ..fact, truth }) } else { rule }
+    :negated(inner) => :negated(with_answer(inner, name, truth))
+    :group(quorum, parts) => :group(quorum, parts.map(part => with_answer(part, name, truth)))
+  }
+}
+
 // What's known of a fact once the changes are made.
 pub spec fn truth_after(fact: Fact, changes: [Change]) -> Truth {
   if changes.find_where(change => change.name == fact.name) is some(at) {

@@ -34,8 +34,11 @@ fn add_questions(rule: Rule, edit questions: List<Text>) -> Truth {
 // Returns false if the rule has no fact with that name.
 // allow(deep-input): it goes only as deep as the rule that the caller built
 fn set_truth(edit rule: Rule, name: Str, truth: Truth) -> Bool {
+  proved require names_differ(facts_in(rule))  // So it can stop at the first match.
   claim terminates
-  claim names_in(rule) == names_in(old rule)
+  claim result == has_fact_called(name, old rule)
+  claim rule == with_answer(old rule, name, truth)
+  claim result or rule == old rule
 
   match edit rule {
     :fact(fact) => {
@@ -45,8 +48,13 @@ fn set_truth(edit rule: Rule, name: Str, truth: Truth) -> Bool {
     }
     :negated(inner) => set_truth(edit inner, name, truth)
     :group(_, parts) => {
+      spec before = parts
+      proof answer_is_for_one_part(parts, name, truth)
       var is_found = false
-      for edit part in parts {
+      for at, edit part in parts {
+        invariant not is_found and parts == before
+        invariant every done in before[..at] { not has_fact_called(name, done) }
+
         is_found = set_truth(edit part, name, truth)
         if is_found { break }
       }

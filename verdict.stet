@@ -4,7 +4,8 @@
 pub module
 
 part rules, meaning, search, questions, outline
-part proofs/verdicts, proofs/questions, proofs/reasons, proofs/plans, proofs/costs
+part proofs/verdicts, proofs/questions, proofs/answers
+part proofs/reasons, proofs/plans, proofs/costs
 
 // A rule that has been checked to use each condition once. Every answer relies on that, because it
 // lets each part of a group be worked out without looking at the others.
@@ -128,6 +129,10 @@ NoSuchFact is Shown {
 
 // Records the answer to a question, or a change to a fact.
 pub fn Assessment.set(edit self, name: Str, truth: Truth) fails NoSuchFact {
-  proof names_are_of_facts(@rule)
+  claim succeeds == has_fact_called(name, old @rule)
+  claim if succeeds { @rule == with_answer(old @rule, name, truth) } else { @rule == old @rule }
+  claim if fails NoSuchFact { name: missing } { missing == name }
+
+  proof answer_changes_one_fact(@rule, name, truth)
   if not set_truth(edit @rule, name, truth) { fail NoSuchFact { name } }
 }

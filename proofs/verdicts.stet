@@ -180,35 +180,3 @@ proof fn verdict_is_exact(rule: Rule, changes: [Change], outcome: Bool) {
     verdict_is_forced(rule, changes, world)
   }
 }
-
-spec fn names_in(rule: Rule) -> [Text] {
-  match rule {
-    :fact(fact) => [fact.name]
-    :negated(inner) => names_in(inner)
-    :group(_, parts) => parts.flat_map(part => names_in(part))
-  }
-}
-
-proof fn names_are_of_facts(rule: Rule) {
-  claim names_in(rule) == facts_in(rule).map(fact => fact.name)
-
-  match rule {
-    :fact(_) => {}
-    :negated(inner) => names_are_of_facts(inner)
-    :group(_, parts) => {
-      prove every part in parts { names_in(part) == facts_in(part).map(fact => fact.name) } by {
-        names_are_of_facts(part)
-      }
-
-      names_join(parts)
-    }
-  }
-}
-
-proof fn names_join(parts: [Rule]) {
-  require every part in parts { names_in(part) == facts_in(part).map(fact => fact.name) }
-  claim parts.flat_map(part => names_in(part))
-    == parts.flat_map(part => facts_in(part)).map(fact => fact.name)
-
-  if parts.size > 0 { names_join(parts[..parts.size - 1]) }
-}

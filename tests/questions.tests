@@ -30,6 +30,23 @@ test "an answer about a fact that isn't there is refused, and changes nothing" {
   expect "{NoSuchFact { name: "b" }}" == "the rule has no fact called \"b\""
 }
 
+test "an answer goes to the fact with exactly that name" {
+  // The last two are both an é, as one character and as two.
+  names = ["a", "A", " a", "a ", "ab", "", "\u{e9}", "e\u{301}"]
+  target = names[each(0..names.size)]
+  var assessment = Assessment(all_of(names.map(name => fact(name, unknown))))
+  assessment.set(target, true)
+  expect assessment.rule
+    == all_of(names.map(name => fact(name, if name == target { true } else { unknown })))
+}
+
+test "an answer under a name that's only close is refused" {
+  var assessment = Assessment(fact("lease", unknown))
+  close = each("Lease", "lease ", "leas", "leases", "")
+  expect assessment.set(close, true) fails NoSuchFact { name: close }
+  expect assessment.rule == fact("lease", unknown)
+}
+
 test "the questions are just the unknowns that could matter" (seed: u64, size: FactCount) {
   for rule in model.random_rules(seed, size) {
     open = model.facts_in(rule).filter(each => each.truth is none).map(each => each.name)
