@@ -145,3 +145,28 @@ pub spec fn none_is_cheaper(total: Int, outcome: Bool, rule: Rule) -> Bool {
 pub spec fn is_out_of_reach(outcome: Bool, rule: Rule) -> Bool {
   every changes: List<Change> { not is_a_way_to(outcome, changes, rule) }
 }
+
+// A line for the rule and its verdict, and under it the lines for its parts, one level deeper.
+pub spec fn outline_of(rule: Rule, depth: Int) -> [[u8]] {
+  below = match rule {
+    :fact(_) => []
+    :negated(inner) => outline_of(inner, depth + 1)
+    :group(_, parts) => parts.flat_map(part => outline_of(part, depth + 1))
+  }
+
+  [line_for(rule, depth)] + below
+}
+
+pub spec fn line_for(rule: Rule, depth: Int) -> [u8] {
+  subject = match rule {
+    :fact(fact) => fact.name.bytes
+    :negated(_) => "not this".bytes
+    :group(:all, _) => "all of these".bytes
+    :group(:any, _) => "any of these".bytes
+    :group(:at_least(count), _) => "at least ".bytes + signed_decimal(count) + " of these".bytes
+  }
+
+  truth = verdict_after(rule, [])
+  ending = if truth == true { ": yes" } else if truth == false { ": no" } else { ": unknown" }
+  "  ".repeat(depth) + subject + ending.bytes
+}

@@ -5,6 +5,8 @@ part of verdict
 // A rule prints as an indented outline, with a line for each fact or group and its verdict.
 Rule is Shown {
   fn text(self) -> Text {
+    claim result.bytes == outline_of(self, 0).join("\n")
+
     var lines = List<Text>()
     _ = add_outline(self, 0, edit lines)
     lines.join("\n")
@@ -13,20 +15,38 @@ Rule is Shown {
 
 // Returns the rule's verdict. That's only known after its parts' lines, so it's appended last.
 fn add_outline(rule: Rule, depth: Int, edit lines: List<Text>) -> Truth {
+  claim result == verdict_after(rule, [])
+  claim as_bytes(lines) == as_bytes(old lines) + outline_of(rule, depth)
+
   at = lines.size
   lines.push("  ".repeat(depth) + heading(rule))
+  spec opened = as_bytes(lines)
 
   truth = match rule {
     :fact(fact) => fact.truth
     :negated(inner) => opposite(add_outline(inner, depth + 1, edit lines))
     :group(quorum, parts) => {
-      quorum.verdict(parts.map(part => add_outline(part, depth + 1, edit lines)))
+      var truths = List<Truth>()
+      for index, part in parts {
+        invariant truths == parts[..index].map(done => verdict_after(done, []))
+        invariant as_bytes(lines)
+          == opened + parts[..index].flat_map(done => outline_of(done, depth + 1))
+
+        truths.push(add_outline(part, depth + 1, edit lines))
+      }
+
+      quorum.verdict(truths)
     }
   }
 
+  prove truth == verdict_after(rule, [])
+  prove as_bytes(lines) == opened + outline_of(rule, depth)[1..]
   lines[at].add(": {in_words(truth)}")
+  prove lines[at].bytes == line_for(rule, depth)
   truth
 }
+
+spec fn as_bytes(lines: [Text]) -> [[u8]] { lines.map(line => line.bytes) }
 
 fn heading(rule: Rule) -> Text {
   match rule {

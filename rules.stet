@@ -22,16 +22,44 @@ pub type Quorum = all | any | at_least(Size)
 pub type Rule = fact(Fact) | negated(Rule) | group(Quorum, List<Rule>)
 
 pub fn fact(name: Str, truth: Truth, cost: Cost? = fixed) -> Rule {
+  claim result is :fact(made) and made.name == name and made.truth == truth and made.cost == cost
+
   :fact(Fact { name, truth, cost })
 }
 
-pub fn negated(take rule: Rule) -> Rule { :negated(rule) }
+pub fn negated(take rule: Rule) -> Rule {
+  claim facts_in(result) == facts_in(old rule)
+  claim every world: World { is_met(result, world) != is_met(old rule, world) }
 
-pub fn all_of(take parts: List<Rule>) -> Rule { :group(:all, parts) }
+  :negated(rule)
+}
 
-pub fn any_of(take parts: List<Rule>) -> Rule { :group(:any, parts) }
+pub fn all_of(take parts: List<Rule>) -> Rule {
+  claim result is :group(_, same) and same == old parts
+  claim every world: World {
+    is_met(result, world) == (old parts).all(part => is_met(part, world))
+  }
 
-pub fn at_least(count: Size, take parts: List<Rule>) -> Rule { :group(:at_least(count), parts) }
+  :group(:all, parts)
+}
+
+pub fn any_of(take parts: List<Rule>) -> Rule {
+  claim result is :group(_, same) and same == old parts
+  claim every world: World {
+    is_met(result, world) == (old parts).any(part => is_met(part, world))
+  }
+
+  :group(:any, parts)
+}
+
+pub fn at_least(count: Size, take parts: List<Rule>) -> Rule {
+  claim result is :group(_, same) and same == old parts
+  claim every world: World {
+    is_met(result, world) == ((old parts).count(part => is_met(part, world)) >= count)
+  }
+
+  :group(:at_least(count), parts)
+}
 
 // Returns the rule's facts, in the order that they're written.
 pub fn Rule.facts(self) -> List<Fact> {

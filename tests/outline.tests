@@ -23,3 +23,19 @@ test "a lone fact or an empty group is one line" {
   expect "{fact("a", true)}" == "a: yes"
   expect "{any_of([])}" == "any of these: no"
 }
+
+test "an at-least group prints its own count, whatever its size" {
+  (count, outcome) = each((0, "yes"), (2, "unknown"), (3, "no"), (12, "no"), (1 << 56, "no"))
+  rule = at_least(count, [fact("a", true), fact("b", unknown), fact("c", false)])
+  expect "{rule}" == """
+    at least {count} of these: {outcome}
+      a: yes
+      b: unknown
+      c: no
+    """
+}
+
+test "a name prints as it is" {
+  name = each("", " Über 18 ", "a: no", "two\nlines")
+  expect "{negated(fact(name, true))}" == "not this: no\n  {name}: yes"
+}
