@@ -82,6 +82,45 @@ pub spec fn forces(facts: [Fact], changes: [Change], rule: Rule, outcome: Bool) 
   }
 }
 
+// Whether `pruned` is the rule with some parts of its groups left out, and nothing added or moved.
+// Each group keeps just as many parts as it takes to give it its outcome. It keeps its quorum too,
+// except that an at-least group that failed says "at least 1".
+pub spec fn is_pruned_from(pruned: Rule, rule: Rule, outcome: Bool) -> Bool {
+  match rule {
+    :fact(_) => pruned == rule
+    :negated(inner) => pruned is :negated(kept) and is_pruned_from(kept, inner, not outcome)
+    :group(quorum, parts) => pruned is :group(shown, kept)
+      and (if quorum is :at_least(_) and not outcome {
+        shown is :at_least(1)
+      } else {
+        shown == quorum
+      })
+      and kept.size == parts_to_keep(quorum, parts.size, outcome)
+      and are_pruned_from(kept, parts, parts.size, outcome)
+  }
+}
+
+// Whether each of `kept` is pruned from a different one of the parts before `end`, in their order.
+pub spec fn are_pruned_from(kept: [Rule], parts: [Rule], end: Int, outcome: Bool) -> Bool {
+  if kept.size == 0 { return true }
+  if end <= 0 or end > parts.size { return false }
+  last = kept.size - 1
+  are_pruned_from(kept, parts, end - 1, outcome)
+    or (is_pruned_from(kept[last], parts[end - 1], outcome)
+      and are_pruned_from(kept[..last], parts, end - 1, outcome))
+}
+
+pub spec fn parts_to_keep(quorum: Quorum, size: Int, outcome: Bool) -> Int {
+  if outcome { threshold(quorum, size) } else { max(size - threshold(quorum, size) + 1, 0) }
+}
+
+// Whether the rule has this outcome in every world in which the pruned rule does.
+pub spec fn follows_from(pruned: Rule, rule: Rule, outcome: Bool) -> Bool {
+  every world: World {
+    if is_met(pruned, world) == outcome { is_met(rule, world) == outcome }
+  }
+}
+
 // Whether a world is possible with this fact either way, and the fact then decides the outcome.
 pub spec fn hangs_on(name: Text, rule: Rule, world: World) -> Bool {
   other = flipped(world, name)

@@ -36,6 +36,7 @@ fn Pricing.price(self, fact: Fact, wanted: Bool) -> Price? {
 // of a group share a fact, so a group's cheapest pruning is made of its parts' cheapest ones.
 fn prune(rule: Rule, outcome: Bool, pricing: Pricing) -> Pruning? {
   claim if result is some(pruning) { is_sound(pruning, rule, outcome, pricing) }
+  claim if result is some(pruning) { is_pruned_from(pruning.rule, rule, outcome) }
   claim is_cheapest(result?.price, rule, outcome, pricing)
 
   match rule {
@@ -59,6 +60,7 @@ fn prune(rule: Rule, outcome: Bool, pricing: Pricing) -> Pruning? {
       spec all_options = options
       pruning = regroup(quorum.after_pruning(outcome), options, is_kept)
       proof group_is_sound(quorum, parts, outcome, pricing, all_options, is_kept, pruning)
+      proof kept_parts_are_pruned(all_options, is_kept, parts, outcome)
       proof group_is_cheapest(
         quorum, parts, all_options, prices, is_kept, outcome, pricing, pruning.price,
       )

@@ -5,7 +5,7 @@ pub module
 
 part rules, meaning, search, questions, outline
 part proofs/verdicts, proofs/questions, proofs/answers
-part proofs/reasons, proofs/plans, proofs/costs
+part proofs/reasons, proofs/shapes, proofs/plans, proofs/costs
 
 // A rule that has been checked to use each condition once. Every answer relies on that, because it
 // lets each part of a group be worked out without looking at the others.
@@ -59,6 +59,10 @@ pub fn Assessment.reason(self) -> Rule? {
     forces(facts_in(reason), [], @rule, outcome) and forces(facts_in(reason), [], reason, outcome)
   }
 
+  claim if result is some(reason) and @verdict() is some(outcome) {
+    is_pruned_from(reason, @rule, outcome) and follows_from(reason, @rule, outcome)
+  }
+
   outcome = try @verdict()
   found = prune(@rule, outcome, :per_fact)
 
@@ -66,6 +70,7 @@ pub fn Assessment.reason(self) -> Rule? {
   proof known_verdict_has_a_reason(found?.price, @rule, outcome)
   pruning = take found else panic("the known facts force a known verdict")
   proof pruning_is_a_reason(pruning, @rule, outcome)
+  proof rule_follows_from_pruning(pruning.rule, @rule, outcome)
   take pruning.rule
 }
 

@@ -144,10 +144,6 @@ spec fn kept_cost(options: [Pruning?], is_kept: [Bool]) -> Int {
   }
 }
 
-spec fn parts_to_keep(quorum: Quorum, size: Int, outcome: Bool) -> Int {
-  if outcome { threshold(quorum, size) } else { max(size - threshold(quorum, size) + 1, 0) }
-}
-
 spec fn are_sound(
   options: [Pruning?],
   is_kept: [Bool],
