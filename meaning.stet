@@ -82,6 +82,18 @@ pub spec fn forces(facts: [Fact], changes: [Change], rule: Rule, outcome: Bool) 
   }
 }
 
+// Whether these are the rule's own facts, and force the outcome whatever its other facts are.
+pub spec fn are_a_reason(facts: [Fact], rule: Rule, outcome: Bool) -> Bool {
+  facts.all(fact => facts_in(rule).has(fact)) and forces(facts, [], rule, outcome)
+}
+
+// Whether it takes at least `size` of the rule's facts to force the outcome.
+pub spec fn none_is_shorter(size: Int, outcome: Bool, rule: Rule) -> Bool {
+  every facts: List<Fact> {
+    if are_a_reason(facts, rule, outcome) { size <= facts.size }
+  }
+}
+
 // Whether `pruned` is the rule with some parts of its groups left out, and nothing added or moved.
 // Each group keeps just as many parts as it takes to give it its outcome. It keeps its quorum too,
 // except that an at-least group that failed says "at least 1".

@@ -5,7 +5,7 @@ pub module
 
 part rules, meaning, search, questions, outline
 part proofs/verdicts, proofs/questions, proofs/answers
-part proofs/reasons, proofs/shapes, proofs/plans, proofs/costs
+part proofs/reasons, proofs/shapes, proofs/plans, proofs/costs, proofs/rivals
 
 // A rule that has been checked to use each condition once. Every answer relies on that, because it
 // lets each part of a group be worked out without looking at the others.
@@ -63,14 +63,19 @@ pub fn Assessment.reason(self) -> Rule? {
     is_pruned_from(reason, @rule, outcome) and follows_from(reason, @rule, outcome)
   }
 
+  claim if result is some(reason) and @verdict() is some(outcome) {
+    none_is_shorter(facts_in(reason).size, outcome, @rule)
+  }
+
   outcome = try @verdict()
   found = prune(@rule, outcome, :per_fact)
 
   // So the panic below can't happen.
-  proof known_verdict_has_a_reason(found?.price, @rule, outcome)
+  proof facts_are_no_fewer(facts_in(@rule), found?.price, @rule, outcome)
   pruning = take found else panic("the known facts force a known verdict")
   proof pruning_is_a_reason(pruning, @rule, outcome)
   proof rule_follows_from_pruning(pruning.rule, @rule, outcome)
+  proof no_reason_is_shorter(pruning, @rule, outcome)
   take pruning.rule
 }
 

@@ -1,0 +1,135 @@
+// Why no other plan or reason beats the search's. Whatever forces an outcome gives it even in the
+// worst world that it allows, and the search is no dearer than that world's bill.
+
+part of verdict
+
+// The world in which the needs in `secured` hold, and all the others fail.
+spec fn worst_world(all: [Need], secured: [Need]) -> World {
+  World {
+    true_names: all.filter(need => secured.has(need) == need.wanted).map(need => need.fact.name),
+  }
+}
+
+proof fn only_secured_needs_hold(rule: Rule, outcome: Bool, secured: [Need]) {
+  require names_differ(facts_in(rule))
+
+  spec all = needs(rule, outcome)
+  claim every need in all { holds(need, worst_world(all, secured)) == secured.has(need) }
+
+  needs_are_of_facts(rule, outcome)
+  prove every a in all {
+    every b in all {
+      if a.fact.name == b.fact.name { a == b }
+    }
+  }
+}
+
+spec fn is_to_one_of(all: [Need], change: Change) -> Bool {
+  any need in all { need.fact.name == change.name }
+}
+
+// No two facts share a name, so no change is billed twice.
+proof fn changes_cover_bill(all: [Need], world: World, changes: [Change]) {
+  require names_differ(all.map(need => need.fact))
+  require every need in all {
+    if holds(need, world) and need.fact.truth != need.wanted {
+      any change in changes {
+        change.name == need.fact.name and change.cost == need.fact.cost
+      }
+    }
+  }
+
+  claim bill(all, world, :per_change)
+    <= changes.sum(change => if is_to_one_of(all, change) { change.cost } else { 0 })
+
+  if all.size > 0 { changes_cover_bill(all[..all.size - 1], world, changes) }
+}
+
+proof fn way_is_no_cheaper(changes: [Change], price: Price?, rule: Rule, outcome: Bool) {
+  require names_differ(facts_in(rule)), is_cheapest(price, rule, outcome, :per_change)
+  require is_a_way_to(outcome, changes, rule)
+  claim price is some(found) and found.cost <= changes.sum(change => change.cost)
+
+  spec all = needs(rule, outcome)
+  spec secured = all.filter(need => truth_after(need.fact, changes) == need.wanted)
+  spec world = worst_world(all, secured)
+  needs_are_of_facts(rule, outcome)
+  only_secured_needs_hold(rule, outcome, secured)
+  prove every need in all {
+    holds(need, world) == (truth_after(need.fact, changes) == need.wanted)
+  }
+
+  prove is_possible(world, facts_in(rule), changes)
+  prove every need in all {
+    if holds(need, world) and need.fact.truth != need.wanted {
+      any change in changes {
+        change.name == need.fact.name and change.cost == need.fact.cost
+      }
+    }
+  }
+
+  prove is_rival(world, rule, outcome, :per_change)
+  changes_cover_bill(all, world, changes)
+}
+
+proof fn no_way_is_cheaper(price: Price?, rule: Rule, outcome: Bool) {
+  require names_differ(facts_in(rule)), is_cheapest(price, rule, outcome, :per_change)
+  claim if price is some(found) {
+    none_is_cheaper(found.cost, outcome, rule)
+  } else {
+    is_out_of_reach(outcome, rule)
+  }
+
+  prove every changes: List<Change> {
+    if is_a_way_to(outcome, changes, rule) {
+      price is some(found) and found.cost <= changes.sum(change => change.cost)
+    }
+  } by {
+    way_is_no_cheaper(changes, price, rule, outcome)
+  }
+}
+
+// No two facts share a name, so none is counted twice.
+proof fn facts_cover_bill(all: [Need], world: World, facts: [Fact]) {
+  require names_differ(all.map(need => need.fact))
+  require every need in all {
+    if holds(need, world) { facts.has(need.fact) }
+  }
+
+  claim bill(all, world, :per_fact) <= facts.count(fact => all.any(need => need.fact == fact))
+
+  if all.size > 0 { facts_cover_bill(all[..all.size - 1], world, facts) }
+}
+
+proof fn facts_are_no_fewer(facts: [Fact], price: Price?, rule: Rule, outcome: Bool) {
+  require names_differ(facts_in(rule)), is_cheapest(price, rule, outcome, :per_fact)
+  require are_a_reason(facts, rule, outcome)
+  claim price is some(found) and found.cost <= facts.size
+
+  spec all = needs(rule, outcome)
+  spec secured = all.filter(need => facts.has(need.fact) and need.fact.truth == need.wanted)
+  spec world = worst_world(all, secured)
+  needs_are_of_facts(rule, outcome)
+  only_secured_needs_hold(rule, outcome, secured)
+  prove every need in all {
+    holds(need, world) == (facts.has(need.fact) and need.fact.truth == need.wanted)
+  }
+
+  prove is_possible(world, facts, [])
+  prove is_rival(world, rule, outcome, :per_fact)
+  facts_cover_bill(all, world, facts)
+}
+
+proof fn no_reason_is_shorter(pruning: Pruning, rule: Rule, outcome: Bool) {
+  require names_differ(facts_in(rule)), is_sound(pruning, rule, outcome, :per_fact)
+  require is_cheapest(pruning.price, rule, outcome, :per_fact)
+  claim none_is_shorter(facts_in(pruning.rule).size, outcome, rule)
+
+  needs_are_of_facts(pruning.rule, outcome)
+  prove pruning.price.cost == facts_in(pruning.rule).size
+  prove every facts: List<Fact> {
+    if are_a_reason(facts, rule, outcome) { pruning.price.cost <= facts.size }
+  } by {
+    facts_are_no_fewer(facts, pruning.price, rule, outcome)
+  }
+}
