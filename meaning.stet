@@ -193,6 +193,15 @@ pub spec fn none_is_cheaper(total: Int, outcome: Bool, rule: Rule) -> Bool {
   }
 }
 
+// Whether every way to the outcome that costs no more than `total` takes at least `size` changes.
+pub spec fn none_has_fewer_changes(size: Int, total: Int, outcome: Bool, rule: Rule) -> Bool {
+  every changes: List<Change> {
+    if is_a_way_to(outcome, changes, rule) and changes.sum(change => change.cost) <= total {
+      size <= changes.size
+    }
+  }
+}
+
 pub spec fn is_out_of_reach(outcome: Bool, rule: Rule) -> Bool {
   every changes: List<Change> { not is_a_way_to(outcome, changes, rule) }
 }

@@ -76,6 +76,7 @@ fn regroup(quorum: Quorum, take options: List<Pruning?>, is_kept: [Bool]) -> Pru
     and same == quorum
     and parts == kept_rules(old options, is_kept)
   claim result.price.cost == kept_cost(old options, is_kept)
+  claim result.price.changes == kept_changes(old options, is_kept)
 
   var kept = List<Rule>(), price = free
   for at, option in take options {
@@ -121,7 +122,7 @@ fn pick_cheapest(prices: [Price?], count: Int) -> List<Bool>? {
       == prices[..at].count(each => each is some(price) and price < cutoff) + ties - ties_left
     invariant every i, pick in is_picked {
       if prices[i] is some(price) {
-        if pick { price.cost <= cutoff.cost } else { price.cost >= cutoff.cost }
+        if pick { price <= cutoff } else { price >= cutoff }
       } else {
         not pick
       }

@@ -94,6 +94,10 @@ pub fn Assessment.cheapest_way_to(self, outcome: Bool) -> Plan? {
     is_out_of_reach(outcome, @rule)
   }
 
+  claim if result is some(plan) {
+    none_has_fewer_changes(plan.changes.size, plan.total_cost, outcome, @rule)
+  }
+
   found = prune(@rule, outcome, :per_change)
   proof no_way_is_cheaper(found?.price, @rule, outcome)
   pruning = try found
@@ -110,6 +114,7 @@ pub type Reversal = possible(Plan) | impossible | undecided
 pub fn Assessment.reversal(self) -> Reversal {
   claim match result {
     :possible(plan) => @verdict() is some(now)
+      and @cheapest_way_to(not now) == plan
       and works(plan, not now, @rule)
       and none_is_cheaper(plan.total_cost, not now, @rule)
     :impossible => @verdict() is some(now) and is_out_of_reach(not now, @rule)

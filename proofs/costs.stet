@@ -21,31 +21,42 @@ spec fn bill(all: [Need], world: World, pricing: Pricing) -> Int {
   all.sum(need => if holds(need, world) { cost_of(need.fact, need.wanted, pricing) } else { 0 })
 }
 
+// How many of the needs that hold in a world would take a change.
+spec fn changes_due(all: [Need], world: World) -> Int {
+  all.count(need => holds(need, world) and need.fact.truth != need.wanted)
+}
+
+// Whether a price is lower than a world's bill, or is the same and has no more changes.
+spec fn is_no_dearer(price: Price, all: [Need], world: World, pricing: Pricing) -> Bool {
+  is_at_most(price.cost, price.changes, bill(all, world, pricing), changes_due(all, world))
+}
+
+spec fn is_at_most(cost: Int, changes: Int, other_cost: Int, other_changes: Int) -> Bool {
+  cost < other_cost or (cost == other_cost and changes <= other_changes)
+}
+
 spec fn is_cheapest(price: Price?, rule: Rule, outcome: Bool, pricing: Pricing) -> Bool {
   opaque
   every world: World {
     if is_rival(world, rule, outcome, pricing) {
-      price is some(found) and found.cost <= bill(needs(rule, outcome), world, pricing)
+      price is some(found) and is_no_dearer(found, needs(rule, outcome), world, pricing)
     }
   }
 }
 
-// The highest cost that was picked, or zero.
-spec fn dearest(picks: [Bool], prices: [Price?]) -> Int {
-  claim result >= 0
+// The highest price that was picked, or `free`.
+spec fn dearest(picks: [Bool], prices: [Price?]) -> Price {
   claim every i, option in prices {
-    if picks.get(i) == true and option is some(price) { price.cost <= result }
+    if picks.get(i) == true and option is some(price) { price <= result }
   }
 
-  claim result == 0 or any i, option in prices {
-    picks.get(i) == true and option is some(price) and price.cost == result
-  }
+  claim result == free or any i, option in prices { picks.get(i) == true and option == result }
 
-  if prices.size == 0 { return 0 }
+  if prices.size == 0 { return free }
   last = prices.size - 1
   before = dearest(picks, prices[..last])
-  if picks.get(last) == true and prices[last] is some(price) {
-    max(before, Int(price.cost))
+  if picks.get(last) == true and prices[last] is some(price) and before < price {
+    price
   } else {
     before
   }
@@ -60,12 +71,12 @@ proof fn exchange(
   world: World,
   outcome: Bool,
   pricing: Pricing,
-  cutoff: Int,
+  cutoff: Price,
 ) {
   require options.size == parts.size, is_kept.size >= parts.size
   require every i, option in options {
     if option is some(found) {
-      if is_kept[i] { found.price.cost <= cutoff } else { found.price.cost >= cutoff }
+      if is_kept[i] { found.price <= cutoff } else { found.price >= cutoff }
     } else {
       not is_kept[i]
     }
@@ -73,26 +84,35 @@ proof fn exchange(
 
   require every i, part in parts {
     if is_met(part, world) == outcome {
-      options[i] is some(found) and found.price.cost <= bill(needs(part, outcome), world, pricing)
+      options[i] is some(found) and is_no_dearer(found.price, needs(part, outcome), world, pricing)
     }
   }
 
   spec paid_for = parts.count(part => is_met(part, world) == outcome)
-  claim kept_cost(options, is_kept) - cutoff * is_kept[..parts.size].count(pick => pick)
-    <= bill(parts.flat_map(part => needs(part, outcome)), world, pricing) - cutoff * paid_for
+  spec extra = paid_for - is_kept[..parts.size].count(pick => pick)
+  spec all = parts.flat_map(part => needs(part, outcome))
+  claim is_at_most(
+    kept_cost(options, is_kept) + cutoff.cost * extra,
+    kept_changes(options, is_kept) + cutoff.changes * extra,
+    bill(all, world, pricing),
+    changes_due(all, world),
+  )
 
   if parts.size > 0 {
     last = parts.size - 1
     exchange(options[..last], is_kept, parts[..last], world, outcome, pricing, cutoff)
-    prove bill(parts.flat_map(part => needs(part, outcome)), world, pricing)
-      == bill(parts[..last].flat_map(part => needs(part, outcome)), world, pricing)
-        + bill(needs(parts[last], outcome), world, pricing)
+    spec earlier = parts[..last].flat_map(part => needs(part, outcome))
+    spec latest = needs(parts[last], outcome)
+    prove bill(all, world, pricing) == bill(earlier, world, pricing) + bill(latest, world, pricing)
+    prove changes_due(all, world) == changes_due(earlier, world) + changes_due(latest, world)
   }
 }
 
 spec fn are_cheapest(prices: [Price?], parts: [Rule], outcome: Bool, pricing: Pricing) -> Bool {
   prices.size == parts.size and every i, price in prices {
-    is_cheapest(price, parts[i], outcome, pricing) and (price?.cost else 0) >= 0
+    is_cheapest(price, parts[i], outcome, pricing)
+      and (price?.cost else 0) >= 0
+      and (price?.changes else 0) >= 0
   }
 }
 
@@ -114,7 +134,7 @@ proof fn rival_pays_for_parts(
     <= prices.count(option => option is not none)
   claim every i, part in parts {
     if is_met(part, world) == outcome {
-      prices[i] is some(price) and price.cost <= bill(needs(part, outcome), world, pricing)
+      prices[i] is some(price) and is_no_dearer(price, needs(part, outcome), world, pricing)
     }
   }
 
@@ -157,12 +177,12 @@ proof fn group_is_cheapest(
   require are_cheapest(prices, parts, outcome, pricing), options.size == parts.size
   require every i, option in options { prices[i] == option?.price }
   require picks_cheapest(is_kept, prices, parts_to_keep(quorum, parts.size, outcome))
-  require price.cost == kept_cost(options, is_kept)
+  require price.cost == kept_cost(options, is_kept), price.changes == kept_changes(options, is_kept)
   claim is_cheapest(price, :group(quorum, parts), outcome, pricing)
 
   prove every world: World {
     if is_rival(world, :group(quorum, parts), outcome, pricing) {
-      price.cost <= bill(needs(:group(quorum, parts), outcome), world, pricing)
+      is_no_dearer(price, needs(:group(quorum, parts), outcome), world, pricing)
     }
   } by {
     rival_pays_for_parts(quorum, parts, prices, world, outcome, pricing)

@@ -18,6 +18,7 @@ proof fn changes_join(a: [Need], b: [Need]) {
 
 proof fn changes_match_needs(all: [Need]) {
   claim changes_for(all).sum(change => change.cost) == total_cost(all, :per_change)
+  claim changes_for(all).size == total_changes(all)
   claim every change in changes_for(all) {
     any need in all {
       need.fact.name == change.name
@@ -41,6 +42,7 @@ proof fn pruning_is_a_plan(pruning: Pruning, rule: Rule, outcome: Bool) {
   spec changes = changes_for(kept)
   claim is_a_way_to(outcome, changes, rule)
   claim changes.sum(change => change.cost) == pruning.price.cost
+  claim changes.size == pruning.price.changes
 
   needs_are_of_facts(rule, outcome)
   changes_match_needs(kept)

@@ -60,10 +60,13 @@ spec fn total_cost(all: [Need], pricing: Pricing) -> Int {
   all.sum(need => cost_of(need.fact, need.wanted, pricing))
 }
 
+spec fn total_changes(all: [Need]) -> Int { all.count(need => need.fact.truth != need.wanted) }
+
 spec fn is_sound(pruning: Pruning, rule: Rule, outcome: Bool, pricing: Pricing) -> Bool {
   opaque
   kept = needs(pruning.rule, outcome)
   pruning.price.cost == total_cost(kept, pricing)
+    and pruning.price.changes == total_changes(kept)
     and (every need in kept {
       needs(rule, outcome).has(need) and can_rely_on(need.fact, need.wanted, pricing)
     })
@@ -83,7 +86,7 @@ spec fn picks_cheapest(picks: [Bool], prices: [Price?], count: Int) -> Bool {
     and every i in 0..picks.size {
       every j in 0..picks.size {
         if picks[i] and not picks[j] and prices[i] is some(picked) and prices[j] is some(passed) {
-          picked.cost <= passed.cost
+          picked <= passed
         }
       }
     }
@@ -144,6 +147,17 @@ spec fn kept_cost(options: [Pruning?], is_kept: [Bool]) -> Int {
   }
 }
 
+spec fn kept_changes(options: [Pruning?], is_kept: [Bool]) -> Int {
+  if options.size == 0 { return 0 }
+  last = options.size - 1
+  before = kept_changes(options[..last], is_kept)
+  if is_kept.get(last) == true and options[last] is some(pruning) {
+    before + pruning.price.changes
+  } else {
+    before
+  }
+}
+
 spec fn are_sound(
   options: [Pruning?],
   is_kept: [Bool],
@@ -170,6 +184,7 @@ proof fn kept_needs(
   spec kept = kept_rules(options, is_kept).flat_map(part => needs(part, outcome))
   claim kept_rules(options, is_kept).size == is_kept[..parts.size].count(pick => pick)
   claim kept_cost(options, is_kept) == total_cost(kept, pricing)
+  claim kept_changes(options, is_kept) == total_changes(kept)
   claim every need in kept {
     parts.flat_map(part => needs(part, outcome)).has(need)
       and can_rely_on(need.fact, need.wanted, pricing)
@@ -228,6 +243,7 @@ proof fn group_is_sound(
     and after == quorum.after_pruning(outcome)
     and kept == kept_rules(options, is_kept)
   require pruning.price.cost == kept_cost(options, is_kept)
+  require pruning.price.changes == kept_changes(options, is_kept)
   claim is_sound(pruning, :group(quorum, parts), outcome, pricing)
 
   kept_needs(options, is_kept, parts, outcome, pricing)

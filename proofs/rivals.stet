@@ -41,6 +41,7 @@ proof fn changes_cover_bill(all: [Need], world: World, changes: [Change]) {
 
   claim bill(all, world, :per_change)
     <= changes.sum(change => if is_to_one_of(all, change) { change.cost } else { 0 })
+  claim changes_due(all, world) <= changes.count(change => is_to_one_of(all, change))
 
   if all.size > 0 { changes_cover_bill(all[..all.size - 1], world, changes) }
 }
@@ -48,7 +49,8 @@ proof fn changes_cover_bill(all: [Need], world: World, changes: [Change]) {
 proof fn way_is_no_cheaper(changes: [Change], price: Price?, rule: Rule, outcome: Bool) {
   require names_differ(facts_in(rule)), is_cheapest(price, rule, outcome, :per_change)
   require is_a_way_to(outcome, changes, rule)
-  claim price is some(found) and found.cost <= changes.sum(change => change.cost)
+  claim price is some(found)
+    and is_at_most(found.cost, found.changes, changes.sum(change => change.cost), changes.size)
 
   spec all = needs(rule, outcome)
   spec secured = all.filter(need => truth_after(need.fact, changes) == need.wanted)
@@ -76,13 +78,15 @@ proof fn no_way_is_cheaper(price: Price?, rule: Rule, outcome: Bool) {
   require names_differ(facts_in(rule)), is_cheapest(price, rule, outcome, :per_change)
   claim if price is some(found) {
     none_is_cheaper(found.cost, outcome, rule)
+      and none_has_fewer_changes(found.changes, found.cost, outcome, rule)
   } else {
     is_out_of_reach(outcome, rule)
   }
 
   prove every changes: List<Change> {
     if is_a_way_to(outcome, changes, rule) {
-      price is some(found) and found.cost <= changes.sum(change => change.cost)
+      price is some(found)
+        and is_at_most(found.cost, found.changes, changes.sum(change => change.cost), changes.size)
     }
   } by {
     way_is_no_cheaper(changes, price, rule, outcome)
