@@ -46,6 +46,12 @@ pub spec fn is_first_repeat(name: Text, facts: [Fact]) -> Bool {
   }
 }
 
+// Whether these are the names of some of the facts, in the facts' order. If no two facts share a
+// name, that lists none twice.
+pub spec fn are_listed_in_order(names: [Text], facts: [Fact]) -> Bool {
+  names == facts.map(fact => fact.name).filter(name => names.has(name))
+}
+
 pub spec fn has_fact_called(name: Str, rule: Rule) -> Bool {
   facts_in(rule).any(fact => fact.name == name)
 }
@@ -199,6 +205,14 @@ pub spec fn none_has_fewer_changes(size: Int, total: Int, outcome: Bool, rule: R
     if is_a_way_to(outcome, changes, rule) and changes.sum(change => change.cost) <= total {
       size <= changes.size
     }
+  }
+}
+
+// Whether each change alters its fact, and the outcome wouldn't be sure without it.
+pub spec fn are_all_needed(changes: [Change], outcome: Bool, rule: Rule) -> Bool {
+  every at, change in changes {
+    facts_in(rule).any(fact => fact.name == change.name and fact.truth != change.to)
+      and not forces(facts_in(rule), changes.without(at), rule, outcome)
   }
 }
 

@@ -5,7 +5,7 @@ pub module
 
 part rules, meaning, search, questions, outline
 part proofs/verdicts, proofs/questions, proofs/answers
-part proofs/reasons, proofs/shapes, proofs/plans, proofs/costs, proofs/rivals
+part proofs/reasons, proofs/shapes, proofs/plans, proofs/costs, proofs/rivals, proofs/order
 
 // A rule that has been checked to use each condition once. Every answer relies on that, because it
 // lets each part of a group be worked out without looking at the others.
@@ -98,12 +98,20 @@ pub fn Assessment.cheapest_way_to(self, outcome: Bool) -> Plan? {
     none_has_fewer_changes(plan.changes.size, plan.total_cost, outcome, @rule)
   }
 
+  // Nobody is sent to do something pointless, or to do it twice, even if it's free.
+  claim if result is some(plan) {
+    are_all_needed(plan.changes, outcome, @rule)
+      and are_listed_in_order(plan.changes.map(change => change.name), facts_in(@rule))
+  }
+
   found = prune(@rule, outcome, :per_change)
   proof no_way_is_cheaper(found?.price, @rule, outcome)
   pruning = try found
   proof pruning_is_a_plan(pruning, @rule, outcome)
   var changes = List<Change>()
   add_changes(pruning.rule, outcome, edit changes)
+  proof fewest_changes_are_all_needed(changes, outcome, @rule)
+  proof changes_are_in_order(pruning.rule, @rule, outcome)
   Plan { changes, total_cost: pruning.price.cost }
 }
 

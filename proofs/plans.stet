@@ -35,6 +35,12 @@ proof fn changes_match_needs(all: [Need]) {
   if all.size > 0 { changes_match_needs(all[..all.size - 1]) }
 }
 
+spec fn alter_their_facts(changes: [Change], rule: Rule) -> Bool {
+  every change in changes {
+    facts_in(rule).any(fact => fact.name == change.name and fact.truth != change.to)
+  }
+}
+
 proof fn pruning_is_a_plan(pruning: Pruning, rule: Rule, outcome: Bool) {
   require names_differ(facts_in(rule)), is_sound(pruning, rule, outcome, :per_change)
 
@@ -43,6 +49,7 @@ proof fn pruning_is_a_plan(pruning: Pruning, rule: Rule, outcome: Bool) {
   claim is_a_way_to(outcome, changes, rule)
   claim changes.sum(change => change.cost) == pruning.price.cost
   claim changes.size == pruning.price.changes
+  claim alter_their_facts(changes, rule)
 
   needs_are_of_facts(rule, outcome)
   changes_match_needs(kept)
@@ -64,5 +71,20 @@ proof fn pruning_is_a_plan(pruning: Pruning, rule: Rule, outcome: Bool) {
   prove every need in kept { truth_after(need.fact, changes) == need.wanted }
   prove every world: World {
     if is_possible(world, facts_in(rule), changes) { meets(world, kept) }
+  }
+}
+
+// If a change could be left out, the rest would be a shorter plan that costs no more.
+proof fn fewest_changes_are_all_needed(changes: List<Change>, outcome: Bool, rule: Rule) {
+  require are_allowed(changes, facts_in(rule)), alter_their_facts(changes, rule)
+  require none_has_fewer_changes(changes.size, changes.sum(change => change.cost), outcome, rule)
+  claim are_all_needed(changes, outcome, rule)
+
+  prove every at in 0..changes.size {
+    not forces(facts_in(rule), changes.without(at), rule, outcome)
+  } by {
+    sum_without(changes, at, change => change.cost)
+    prove are_allowed(changes.without(at), facts_in(rule))
+    prove not is_a_way_to(outcome, changes.without(at), rule)
   }
 }

@@ -1,0 +1,59 @@
+// Why the package's lists are in the rule's order, and name no fact twice.
+
+part of verdict
+
+proof fn lists_join_in_order(a: [Text], a_facts: [Fact], b: [Text], b_facts: [Fact]) {
+  require names_differ(a_facts + b_facts)
+  require are_listed_in_order(a, a_facts), are_listed_in_order(b, b_facts)
+  claim are_listed_in_order(a + b, a_facts + b_facts)
+
+  spec a_names = a_facts.map(fact => fact.name)
+  spec b_names = b_facts.map(fact => fact.name)
+  prove share_no_name(a_facts, b_facts)
+  prove every name in a_names { not b.has(name) }
+  prove every name in b_names { not a.has(name) }
+  filter_same(a_names, name => (a + b).has(name), name => a.has(name))
+  filter_same(b_names, name => (a + b).has(name), name => b.has(name))
+}
+
+spec fn names_changed(all: [Need]) -> [Text] { changes_for(all).map(change => change.name) }
+
+proof fn changes_are_in_order(pruned: Rule, rule: Rule, outcome: Bool) {
+  require names_differ(facts_in(rule)), is_pruned_from(pruned, rule, outcome)
+  claim are_listed_in_order(names_changed(needs(pruned, outcome)), facts_in(rule))
+
+  if rule is :negated(inner) and pruned is :negated(kept) {
+    changes_are_in_order(kept, inner, not outcome)
+  } else if rule is :group(_, parts) and pruned is :group(_, kept) {
+    part_changes_are_in_order(kept, parts, parts.size, outcome)
+  }
+}
+
+proof fn part_changes_are_in_order(kept: [Rule], parts: [Rule], end: Int, outcome: Bool) {
+  require 0 <= end <= parts.size, are_pruned_from(kept, parts, end, outcome)
+
+  spec facts = parts[..end].flat_map(part => facts_in(part))
+  spec names = names_changed(kept.flat_map(part => needs(part, outcome)))
+
+  require names_differ(facts)
+
+  claim are_listed_in_order(names, facts)
+
+  if kept.size == 0 { return }
+  spec earlier_facts = parts[..end - 1].flat_map(part => facts_in(part))
+  spec last_facts = facts_in(parts[end - 1])
+  prove facts == earlier_facts + last_facts
+  if are_pruned_from(kept, parts, end - 1, outcome) {
+    part_changes_are_in_order(kept, parts, end - 1, outcome)
+    lists_join_in_order(names, earlier_facts, [], last_facts)
+  } else {
+    last = kept.size - 1
+    spec earlier = kept[..last].flat_map(part => needs(part, outcome))
+    spec latest = needs(kept[last], outcome)
+    part_changes_are_in_order(kept[..last], parts, end - 1, outcome)
+    changes_are_in_order(kept[last], parts[end - 1], outcome)
+    changes_join(earlier, latest)
+    prove names == names_changed(earlier) + names_changed(latest)
+    lists_join_in_order(names_changed(earlier), earlier_facts, names_changed(latest), last_facts)
+  }
+}
