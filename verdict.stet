@@ -135,9 +135,11 @@ pub fn Assessment.reversal(self) -> Reversal {
 
 // Returns the names of the unknown facts that could still change the verdict, in the rule's order.
 pub fn Assessment.questions(self) -> List<Text> {
-  claim every name in result { could_matter(name, @rule) }
+  claim every name: Text { result.has(name) == could_matter(name, @rule) }
   claim are_enough_to_decide(result, @rule)
+  claim are_listed_in_order(result, facts_in(@rule))
 
+  proof open_names_are_in_order(@rule)
   proof open_names_are_the_questions(@rule)
   var questions = List<Text>()
   _ = add_questions(@rule, edit questions)

@@ -57,3 +57,33 @@ proof fn part_changes_are_in_order(kept: [Rule], parts: [Rule], end: Int, outcom
     lists_join_in_order(names_changed(earlier), earlier_facts, names_changed(latest), last_facts)
   }
 }
+
+proof fn open_names_are_in_order(rule: Rule) {
+  require names_differ(facts_in(rule))
+  claim are_listed_in_order(open_names(rule), facts_in(rule))
+
+  match rule {
+    :fact(_) => {}
+    :negated(inner) => open_names_are_in_order(inner)
+    :group(_, parts) => part_names_are_in_order(parts, parts.size)
+  }
+}
+
+proof fn part_names_are_in_order(parts: [Rule], end: Int) {
+  require 0 <= end <= parts.size
+
+  spec facts = parts[..end].flat_map(part => facts_in(part))
+
+  require names_differ(facts)
+
+  claim are_listed_in_order(parts[..end].flat_map(part => open_names(part)), facts)
+
+  if end == 0 { return }
+  last = end - 1
+  spec earlier_facts = parts[..last].flat_map(part => facts_in(part))
+  spec earlier = parts[..last].flat_map(part => open_names(part))
+  prove facts == earlier_facts + facts_in(parts[last])
+  part_names_are_in_order(parts, last)
+  open_names_are_in_order(parts[last])
+  lists_join_in_order(earlier, earlier_facts, open_names(parts[last]), facts_in(parts[last]))
+}

@@ -146,10 +146,23 @@ proof fn open_name_matters(rule: Rule, name: Text) {
   }
 }
 
+proof fn other_name_cannot_matter(rule: Rule, name: Text) {
+  require not open_names(rule).has(name)
+  claim not could_matter(name, rule)
+
+  prove every world: World { not hangs_on(name, rule, world) } by {
+    if hangs_on(name, rule, world) { open_names_decide(rule, world, flipped(world, name)) }
+  }
+}
+
 proof fn open_names_are_the_questions(rule: Rule) {
   require names_differ(facts_in(rule))
-  claim every name in open_names(rule) { could_matter(name, rule) } by {
-    open_name_matters(rule, name)
+  claim every name: Text { open_names(rule).has(name) == could_matter(name, rule) } by {
+    if open_names(rule).has(name) {
+      open_name_matters(rule, name)
+    } else {
+      other_name_cannot_matter(rule, name)
+    }
   }
 
   claim are_enough_to_decide(open_names(rule), rule)
