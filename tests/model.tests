@@ -42,11 +42,12 @@ pub fn forced_outcome(rule: Rule, facts: [Fact]) -> Bool? {
   if not outcomes.has(false) { true } else if not outcomes.has(true) { false } else { none }
 }
 
+// Few enough that every combination can be tried.
 pub type FactCount = Int where 0 <= it <= 6
 
 // Returns a batch of rules with `size` facts each. They include empty groups, and counts of zero or
 // of more than a group has.
-pub fn random_rules(seed: u64, size: FactCount) -> List<Rule> {
+pub fn random_rules(seed: u64, size: Size) -> List<Rule> {
   var rng = random.new(seed), rules = List<Rule>()
   for _ in 0..10 { rules.push(random_rule(edit rng, 0, size)) }
   rules
