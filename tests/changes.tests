@@ -1,4 +1,4 @@
-import verdict { Assessment, Change, Plan, Reversal, Rule }
+import verdict { Assessment, Change, Fact, Plan, Reversal, Rule }
 import verdict { all_of, any_of, at_least, fact, fixed, negated, unknown }
 import ./model { FactCount }
 
@@ -31,6 +31,7 @@ test "a yes can be reversed too" {
 test "a fact is fixed unless it's given a cost" {
   expect names_changed(any_of([fact("a", false), fact("b", false, cost: 1_000)])) == ["b"]
   expect reversal_of(all_of([fact("a", false, fixed), fact("b", false, cost: 1)])) == :impossible
+  expect reversal_of(:fact(Fact { name: "a", truth: false })) == :impossible
 }
 
 test "a plan pays to settle an unknown, and never hopes for the best" {
