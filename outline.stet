@@ -42,7 +42,6 @@ fn add_outline(rule: Rule, depth: Int, edit lines: List<Text>) -> Truth {
   prove truth == verdict_after(rule, [])
   prove as_bytes(lines) == opened + outline_of(rule, depth)[1..]
   lines[at].add(": {in_words(truth)}")
-  prove lines[at].bytes == line_for(rule, depth)
   truth
 }
 

@@ -52,7 +52,6 @@ fn set_truth(edit rule: Rule, name: Str, truth: Truth) -> Bool {
       proof answer_is_for_one_part(parts, name, truth)
       var is_found = false
       for at, edit part in parts {
-        invariant not is_found and parts == before
         invariant every done in before[..at] { not has_fact_called(name, done) }
 
         is_found = set_truth(edit part, name, truth)

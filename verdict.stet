@@ -110,7 +110,7 @@ pub fn Assessment.cheapest_way_to(self, outcome: Bool) -> Plan? {
   proof pruning_is_a_plan(pruning, @rule, outcome)
   var changes = List<Change>()
   add_changes(pruning.rule, outcome, edit changes)
-  proof fewest_changes_are_all_needed(changes, outcome, @rule)
+  proof fewest_changes_are_all_needed(changes, outcome, @rule)  // Or a shorter plan would do.
   proof changes_are_in_order(pruning.rule, @rule, outcome)
   Plan { changes, total_cost: pruning.price.cost }
 }

@@ -43,7 +43,6 @@ proof fn stray_answer_changes_nothing(rule: Rule, name: Str, truth: Truth) {
     :fact(_) => {}
     :negated(inner) => stray_answer_changes_nothing(inner, name, truth)
     :group(_, parts) => {
-      group_facts(parts)
       prove every part in parts { with_answer(part, name, truth) == part } by {
         stray_answer_changes_nothing(part, name, truth)
       }

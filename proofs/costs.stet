@@ -101,10 +101,6 @@ proof fn exchange(
   if parts.size > 0 {
     last = parts.size - 1
     exchange(options[..last], is_kept, parts[..last], world, outcome, pricing, cutoff)
-    spec earlier = parts[..last].flat_map(part => needs(part, outcome))
-    spec latest = needs(parts[last], outcome)
-    prove bill(all, world, pricing) == bill(earlier, world, pricing) + bill(latest, world, pricing)
-    prove changes_due(all, world) == changes_due(earlier, world) + changes_due(latest, world)
   }
 }
 

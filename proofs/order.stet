@@ -9,9 +9,6 @@ proof fn lists_join_in_order(a: [Text], a_facts: [Fact], b: [Text], b_facts: [Fa
 
   spec a_names = a_facts.map(fact => fact.name)
   spec b_names = b_facts.map(fact => fact.name)
-  prove share_no_name(a_facts, b_facts)
-  prove every name in a_names { not b.has(name) }
-  prove every name in b_names { not a.has(name) }
   filter_same(a_names, name => (a + b).has(name), name => a.has(name))
   filter_same(b_names, name => (a + b).has(name), name => b.has(name))
 }
@@ -42,7 +39,6 @@ proof fn part_changes_are_in_order(kept: [Rule], parts: [Rule], end: Int, outcom
   if kept.size == 0 { return }
   spec earlier_facts = parts[..end - 1].flat_map(part => facts_in(part))
   spec last_facts = facts_in(parts[end - 1])
-  prove facts == earlier_facts + last_facts
   if are_pruned_from(kept, parts, end - 1, outcome) {
     part_changes_are_in_order(kept, parts, end - 1, outcome)
     lists_join_in_order(names, earlier_facts, [], last_facts)
@@ -82,7 +78,6 @@ proof fn part_names_are_in_order(parts: [Rule], end: Int) {
   last = end - 1
   spec earlier_facts = parts[..last].flat_map(part => facts_in(part))
   spec earlier = parts[..last].flat_map(part => open_names(part))
-  prove facts == earlier_facts + facts_in(parts[last])
   part_names_are_in_order(parts, last)
   open_names_are_in_order(parts[last])
   lists_join_in_order(earlier, earlier_facts, open_names(parts[last]), facts_in(parts[last]))

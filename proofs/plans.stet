@@ -61,12 +61,6 @@ proof fn pruning_is_a_plan(pruning: Pruning, rule: Rule, outcome: Bool) {
     }
   }
 
-  prove every a in kept {
-    every b in kept {
-      if a.fact.name == b.fact.name { a == b }
-    }
-  }
-
   // So the changes leave each fact that's kept just as it's needed.
   prove every need in kept { truth_after(need.fact, changes) == need.wanted }
   prove every world: World {

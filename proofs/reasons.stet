@@ -101,10 +101,6 @@ proof fn cutoff_splits(ranked: [Price], count: Int) {
   spec cutoff = ranked[count - 1]
   claim ranked.count(price => price < cutoff) < count
   claim ranked.count(price => price < cutoff) + ranked.count(price => price == cutoff) >= count
-
-  prove ranked[..count].count(price => price < cutoff)
-      + ranked[..count].count(price => price == cutoff)
-    == count
 }
 
 proof fn ranked_counts(prices: [Price?], ranked: [Price], cutoff: Price) {

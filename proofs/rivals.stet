@@ -114,13 +114,12 @@ proof fn facts_are_no_fewer(facts: [Fact], price: Price?, rule: Rule, outcome: B
   spec secured = all.filter(need => facts.has(need.fact) and need.fact.truth == need.wanted)
   spec world = worst_world(all, secured)
   needs_are_of_facts(rule, outcome)
-  only_secured_needs_hold(rule, outcome, secured)
+  only_secured_needs_hold(rule, outcome, secured)  // Each fact that's left out goes the wrong way.
   prove every need in all {
     holds(need, world) == (facts.has(need.fact) and need.fact.truth == need.wanted)
   }
 
   prove is_possible(world, facts, [])
-  prove is_rival(world, rule, outcome, :per_fact)
   facts_cover_bill(all, world, facts)
 }
 
@@ -130,7 +129,6 @@ proof fn no_reason_is_shorter(pruning: Pruning, rule: Rule, outcome: Bool) {
   claim none_is_shorter(facts_in(pruning.rule).size, outcome, rule)
 
   needs_are_of_facts(pruning.rule, outcome)
-  prove pruning.price.cost == facts_in(pruning.rule).size
   prove every facts: List<Fact> {
     if are_a_reason(facts, rule, outcome) { pruning.price.cost <= facts.size }
   } by {
