@@ -17,9 +17,13 @@
 5. I'm never told to change a fixed fact.
 6. I'm asked about an unknown only if it could still matter, and about every one that could.
 7. A rule that uses a condition twice is refused, since the answers above could be wrong for it.
+8. My reason is my rule with parts left out, and no fewer facts would have settled it.
+9. I'm never told to make a change that isn't needed or changes nothing, or to make one twice.
+10. My answer is recorded against the fact that I named and no other, or else refused with nothing
+    changed.
+11. An outline never misstates a rule.
 
 ## Other rules
-- If a rule repeats several names, the failure gives the first repeat.
-- A `set` that fails changes nothing.
 - The cheapest way to the verdict that a rule already has is a plan with no changes.
 - An outline prints names as they are, so a name with a line break in it takes several lines.
+- A rule that repeats a name can still be printed. Its outline treats each use as a separate fact.

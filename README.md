@@ -67,21 +67,39 @@ panicked. An outline's indentation grows with the square of the depth. If strang
 rules, limit their depth as you read them.
 
 ## What's proved
-These hold for every call that returns. meaning.stet defines their terms.
-- A rule is accepted exactly when no name appears twice in it.
-- The verdict is true or false exactly when it would be so however the unknown facts turned out.
-- Every known verdict has a reason. Its facts are known facts of the rule, and force that verdict on
-  both the rule and the pruned rule, whatever the other facts are.
-- A plan's changes bring its outcome about, however the remaining unknowns turn out. None is to a
-  fixed fact, each is listed at its fact's cost, and the total is their sum.
-- No changes that are sure to bring that outcome about cost less. If no plan is returned, there are
-  no such changes. A reversal is such a plan for the opposite verdict.
-- Each question is about an unknown fact that decides the verdict for some values of the other
-  unknowns. Answering all the questions is enough to settle the verdict.
+These hold for every call that returns, on a rule of any size. meaning.stet defines their terms.
+- **Building.** Each builder keeps what it's given, and means what its name says.
+- **Repeats.** A rule is accepted exactly when no name appears twice in it. A refusal names the first
+  fact that repeats an earlier one.
+- **The verdict** is true or false exactly when it would be so however the unknown facts turned out.
+- **Reasons.** Every known verdict has one.
+  - Its facts are known facts of the rule, and force that verdict on both the rule and the pruned
+    rule, whatever the other facts are. No fewer of the rule's facts would force it on the rule.
+  - It's the rule with parts left out, and nothing added or moved. Each group keeps just as many
+    parts as it needs, and its kind and count, except that a failed at-least group says "at least 1".
+  - However the facts were, if they gave the pruned rule that verdict, they'd give it to the rule.
+- **Plans.** A plan's changes bring its outcome about, however the remaining unknowns turn out.
+  - None is to a fixed fact, each is listed at its fact's cost, and the total is their sum.
+  - Each alters its fact, and without it the outcome wouldn't be sure, even if it's free. They're in
+    the rule's order, with no fact listed twice.
+  - No changes that are sure to bring that outcome about cost less, or cost the same and are fewer.
+    If no plan is returned, there are no such changes.
+  - A reversal is that plan for the opposite verdict.
+- **The questions** are exactly the unknown facts that decide the verdict for some values of the
+  other unknowns, once each and in the rule's order. Answering them all is enough to settle it.
+- **`set`** changes the truth of the fact with exactly that name, and nothing else. It fails exactly
+  when there's no such fact, and then reports that name and changes nothing.
+- **An outline** is a line for each fact, negation and group, in order and indented by its depth, with
+  its own name or count and its own verdict. That verdict is worked out from its parts' verdicts,
+  which gives just what the facts force if no name is repeated.
 
 ## What's only tested
-Small random rules are compared with a model that tries every combination. That checks that a reason
-has the fewest facts and says nothing that the whole rule doesn't, that a plan has the fewest changes
-for its cost, that lists are in the rule's order, and that `set` changes the right fact.
-Examples check the rule builders, other ties, a reason's shape and the printed outline.
-test/large.stet runs a rule with a million facts, and one with 5,000 levels.
+- That other ties go to a group's earlier parts. Random rules of up to 80 facts are compared with a
+  plain version of the search.
+- That a fact which is given no cost is fixed, and the wording of the two failures.
+- That calls return, and how fast. test/large.stet runs a rule with a million facts, and one with
+  5,000 levels. The stack's depth and the arithmetic on totals and depths are checked at run time,
+  and would panic sooner than give a wrong answer.
+
+A claim is only as right as its terms. So rules of up to six facts are also compared with a separate
+model that tries every combination.
