@@ -68,7 +68,7 @@ rules, limit their depth as you read them.
 
 ## What's proved
 These hold for every call that returns, on a rule of any size. meaning.stet defines their terms.
-- **Building.** Each builder keeps what it's given, and means what its name says.
+- **Building.** Each builder keeps the facts that it's given, and means what its name says.
 - **Repeats.** A rule is accepted exactly when no name appears twice in it. A refusal names the first
   fact that repeats an earlier one.
 - **The verdict** is true or false exactly when it would be so however the unknown facts turned out.
