@@ -41,6 +41,17 @@ test "a plan pays to settle an unknown, and never hopes for the best" {
   expect reversal_of(all_of([fact("a", false, cost: 1), fact("b", unknown)])) == :impossible
 }
 
+test "a reversal isn't called impossible while an unknown fact could still allow it" {
+  var assessment =
+    Assessment(all_of([fact("has a lease", false, cost: 400), fact("is a citizen", unknown)]))
+
+  expect assessment.reversal() != :impossible
+  assessment.set("is a citizen", true)
+  expect assessment.reversal() is :possible(plan) and plan.total_cost == 400
+  assessment.set("is a citizen", false)
+  expect assessment.reversal() == :impossible
+}
+
 test "an unknown verdict has no reversal, but has a way to each outcome" {
   assessment = Assessment(all_of([fact("a", true, cost: 1), fact("b", unknown, cost: 2)]))
   expect assessment.reversal() == :undecided
