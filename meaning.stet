@@ -220,6 +220,16 @@ pub spec fn is_out_of_reach(outcome: Bool, rule: Rule) -> Bool {
   every changes: List<Change> { not is_a_way_to(outcome, changes, rule) }
 }
 
+pub spec fn fixed_facts_in(rule: Rule) -> [Fact] {
+  facts_in(rule).filter(fact => fact.cost is none)
+}
+
+// Whether what's known of the fixed facts gives the rule the other outcome, whatever is changed and
+// however the unknown facts turn out.
+pub spec fn is_ruled_out(outcome: Bool, rule: Rule) -> Bool {
+  forces(fixed_facts_in(rule), [], rule, not outcome)
+}
+
 // A line for the rule and its verdict, and under it the lines for its parts, one level deeper.
 pub spec fn outline_of(rule: Rule, depth: Int) -> [[u8]] {
   below = match rule {

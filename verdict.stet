@@ -129,6 +129,9 @@ pub fn Assessment.reversal(self) -> Reversal {
     :undecided => @verdict() is none
   }
 
+  // Nobody is told to give up while there's still hope, or given hope when there's none.
+  claim if @verdict() is some(now) { (result is :impossible) == is_ruled_out(not now, @rule) }
+
   outcome = @verdict() else return :undecided
   :possible(@cheapest_way_to(not outcome) else return :impossible)
 }

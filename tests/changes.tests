@@ -108,3 +108,13 @@ test "a reversal is the cheapest way to the other verdict" (seed: u64, size: Fac
     }
   }
 }
+
+test "a reversal is impossible just when the fixed facts rule it out" (seed: u64, size: FactCount) {
+  for rule in model.random_rules(seed, size) {
+    assessment = Assessment(rule)
+    now = assessment.verdict() else continue
+    facts = model.facts_in(rule)
+    only_fixed = model.knowing_only(facts, facts.filter(each => each.cost is none))
+    expect (assessment.reversal() == :impossible) == (model.forced_outcome(rule, only_fixed) == now)
+  }
+}
