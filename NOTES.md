@@ -13,9 +13,11 @@
    could still go either way.
 2. The facts in my reason are my own, and force the verdict whatever the other facts are.
 3. If I make the suggested changes, the verdict really is reversed.
-4. No cheaper changes would reverse it, and I'm told that it can't be done only if it can't.
+4. No cheaper changes would reverse it, and I'm told that it can't be done only if it can't,
+   however the unknown facts turn out.
 5. I'm never told to change a fixed fact.
-6. I'm asked about an unknown only if it could still matter, and about every one that could.
+6. I'm asked about an unknown only if it could still matter, and about every one that could: to the
+   verdict, or else to whether it can be reversed at all.
 7. A rule that uses a condition twice is refused, since the answers above could be wrong for it.
 8. My reason is my rule with parts left out, and no fewer facts would have settled it.
 9. I'm never told to make a change that isn't needed or changes nothing, or to make one twice.

@@ -48,12 +48,14 @@ can `match` on it to show it your own way.
 | `Assessment(rule)` | The checked rule. It fails with `RepeatedFact` if two facts have exactly the same name. |
 | `verdict()` | `true`, `false` or `unknown`. |
 | `reason()` | The rule pruned to the fewest facts that force the verdict, or none if the verdict is unknown. `facts()` lists them. |
-| `reversal()` | `:possible(plan)`, `:impossible`, or `:undecided` if the verdict is unknown. A plan has `changes` and a `total_cost`. |
-| `cheapest_way_to(outcome)` | The cheapest plan that makes the verdict `outcome`, whatever it is now, or none if there isn't one. |
-| `questions()` | The names of the unknown facts that could still matter. |
+| `reversal()` | `:possible(plan)`, `:depends_on(names)` if some fixed facts have to be known first, `:impossible` if the fixed facts rule it out, or `:undecided` if the verdict is unknown. A plan has `changes` and a `total_cost`. |
+| `cheapest_way_to(outcome)` | The cheapest plan that's sure to make the verdict `outcome`, whatever it is now, or none if no plan is sure to. There may be one once more is known. |
+| `questions()` | The names of the unknown facts that could still change the verdict. |
 | `set(name, truth)` | Nothing. It records an answer or a change, even to a fixed fact, and fails with `NoSuchFact` for a name that isn't there. |
 
 - A plan may pay to settle an unknown fact that isn't fixed. It never counts on one turning out well.
+- If `reversal()` gives `:depends_on(names)`, ask about those, `set` the answers and call it again.
+  `questions()` won't list them, since they can't change the verdict as it stands.
 - Of equally cheap plans, the one with the fewest changes wins. Other ties go to a group's earlier
   parts. Facts, changes and questions are listed in the rule's order.
 - A failed "at least 3 of 5" is pruned to "at least 1 of" three parts that failed, since it needed
@@ -84,7 +86,10 @@ These hold for every call that returns, on a rule of any size. meaning.stet defi
     the rule's order, with no fact listed twice.
   - No changes that are sure to bring that outcome about cost less, or cost the same and are fewer.
     If no plan is returned, there are no such changes.
-  - A reversal is that plan for the opposite verdict.
+- **A reversal** is that plan for the opposite verdict, if there is one.
+  - It's `:impossible` exactly when the known fixed facts force the verdict by themselves.
+  - Otherwise `:depends_on` names exactly the unknown fixed facts that could decide whether it can
+    be done. There's at least one, and they're listed once each, in the rule's order.
 - **The questions** are exactly the unknown facts that decide the verdict for some values of the
   other unknowns, once each and in the rule's order. Answering them all is enough to settle it.
 - **`set`** changes the truth of the fact with exactly that name, and nothing else. It fails exactly

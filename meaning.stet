@@ -230,6 +230,30 @@ pub spec fn is_ruled_out(outcome: Bool, rule: Rule) -> Bool {
   forces(fixed_facts_in(rule), [], rule, not outcome)
 }
 
+// Whether the rule could have this outcome, if its fixed facts were as they are in this world.
+pub spec fn is_within_reach(outcome: Bool, rule: Rule, world: World) -> Bool {
+  any changed: World {
+    agree_on(fixed_facts_in(rule), changed, world) and is_met(rule, changed) == outcome
+  }
+}
+
+pub spec fn agree_on(facts: [Fact], a: World, b: World) -> Bool {
+  every fact in facts { a.true_names.has(fact.name) == b.true_names.has(fact.name) }
+}
+
+// Whether the fixed facts could be as in this world with the named one either way, and it then
+// decides whether the outcome is within reach.
+pub spec fn way_hangs_on(name: Text, outcome: Bool, rule: Rule, world: World) -> Bool {
+  other = flipped(world, name)
+  is_possible(world, fixed_facts_in(rule), [])
+    and is_possible(other, fixed_facts_in(rule), [])
+    and is_within_reach(outcome, rule, world) != is_within_reach(outcome, rule, other)
+}
+
+pub spec fn could_open_a_way(name: Text, outcome: Bool, rule: Rule) -> Bool {
+  any world: World { way_hangs_on(name, outcome, rule, world) }
+}
+
 // A line for the rule and its verdict, and under it the lines for its parts, one level deeper.
 pub spec fn outline_of(rule: Rule, depth: Int) -> [[u8]] {
   below = match rule {

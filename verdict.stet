@@ -4,13 +4,14 @@
 pub module
 
 part rules, meaning, search, questions, outline
-part proofs/verdicts, proofs/questions, proofs/answers
+part proofs/verdicts, proofs/questions, proofs/answers, proofs/hopes
 part proofs/reasons, proofs/shapes, proofs/plans, proofs/costs, proofs/rivals, proofs/order
 
 // A rule that has been checked to use each condition once. Every answer relies on that, because it
 // lets each part of a group be worked out without looking at the others.
 pub type Assessment { pub readonly rule: Rule }
   claim names_differ(facts_in(@rule))
+  claim facts_in(@rule).size <= Size.max_items()  // So a List can hold a change to each.
 
 pub data RepeatedFact { name: Text }
 
@@ -86,7 +87,8 @@ pub data Change { name: Text, to: Bool, cost: Cost }
 pub data Plan { changes: List<Change>, total_cost: i128 }
 
 // Returns the cheapest changes that would make the verdict `outcome`, however the facts that are
-// still unknown turn out. Returns none if the fixed facts rule that out.
+// still unknown turn out. Returns none if no changes are sure to, though some might once more is
+// known.
 pub fn Assessment.cheapest_way_to(self, outcome: Bool) -> Plan? {
   claim if result is some(plan) {
     works(plan, outcome, @rule) and none_is_cheaper(plan.total_cost, outcome, @rule)
@@ -115,8 +117,9 @@ pub fn Assessment.cheapest_way_to(self, outcome: Bool) -> Plan? {
   Plan { changes, total_cost: pruning.price.cost }
 }
 
-// `undecided` means that the verdict is unknown, so there's nothing to reverse yet.
-pub type Reversal = possible(Plan) | impossible | undecided
+// `depends_on` means that whether it can be done turns on the named facts, which are fixed and
+// still unknown. `undecided` means that the verdict is unknown, so there's nothing to reverse yet.
+pub type Reversal = possible(Plan) | depends_on(List<Text>) | impossible | undecided
 
 // Returns the cheapest changes that would turn a yes into a no, or a no into a yes.
 pub fn Assessment.reversal(self) -> Reversal {
@@ -125,6 +128,11 @@ pub fn Assessment.reversal(self) -> Reversal {
       and @cheapest_way_to(not now) == plan
       and works(plan, not now, @rule)
       and none_is_cheaper(plan.total_cost, not now, @rule)
+    :depends_on(names) => @verdict() is some(now)
+      and is_out_of_reach(not now, @rule)
+      and not names.is_empty()
+      and are_listed_in_order(names, facts_in(@rule))
+      and every name: Text { names.has(name) == could_open_a_way(name, not now, @rule) }
     :impossible => @verdict() is some(now) and is_out_of_reach(not now, @rule)
     :undecided => @verdict() is none
   }
@@ -133,7 +141,18 @@ pub fn Assessment.reversal(self) -> Reversal {
   claim if @verdict() is some(now) { (result is :impossible) == is_ruled_out(not now, @rule) }
 
   outcome = @verdict() else return :undecided
-  :possible(@cheapest_way_to(not outcome) else return :impossible)
+  if @cheapest_way_to(not outcome) is some(plan) {
+    proof way_is_not_ruled_out(plan.changes, @rule, not outcome)
+    return :possible(plan)
+  }
+
+  // Whatever would be left to ask, even after every change that could help.
+  best = best_case(@rule, not outcome)
+  proof best_case_keeps_names(best, @rule, not outcome)
+  at_best = Assessment { rule: best }
+  names = at_best.questions()
+  proof best_case_asks_what_is_left(names, at_best.rule, @rule, not outcome)
+  if names.is_empty() { :impossible } else { :depends_on(names) }
 }
 
 // Returns the names of the unknown facts that could still change the verdict, in the rule's order.

@@ -56,10 +56,6 @@ proof fn verdict_is_forced(rule: Rule, changes: [Change], world: World) {
   }
 }
 
-spec fn agree_on(facts: [Fact], a: World, b: World) -> Bool {
-  every fact in facts { a.true_names.has(fact.name) == b.true_names.has(fact.name) }
-}
-
 proof fn only_its_facts_count(rule: Rule, a: World, b: World) {
   require agree_on(facts_in(rule), a, b)
   claim is_met(rule, a) == is_met(rule, b)

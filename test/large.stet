@@ -24,6 +24,9 @@ fn try_wide_rule(size: Size) {
   var open = Assessment(at_least(half, List.filled_by(size, i => fact("f{i}", unknown))))
   open.set("f{size - 1}", true)
   check("questions", open.questions().size == size - 1)
+
+  hopeful = Assessment(all_of([open.rule, fact("last", false, cost: 1)]))
+  check("depends_on", hopeful.reversal() is :depends_on(names) and names.size == size - 1)
 }
 
 // Each level needs one more fact, so every answer is as deep as the rule.

@@ -38,14 +38,14 @@ test "a plan pays to settle an unknown, and never hopes for the best" {
   expect names_changed(all_of([fact("a", false, cost: 1), fact("b", unknown, cost: 2)]))
     == ["a", "b"]
 
-  expect reversal_of(all_of([fact("a", false, cost: 1), fact("b", unknown)])) == :impossible
+  expect reversal_of(all_of([fact("a", false, cost: 1), fact("b", unknown)])) == :depends_on(["b"])
 }
 
 test "a reversal isn't called impossible while an unknown fact could still allow it" {
   var assessment =
     Assessment(all_of([fact("has a lease", false, cost: 400), fact("is a citizen", unknown)]))
 
-  expect assessment.reversal() != :impossible
+  expect assessment.reversal() == :depends_on(["is a citizen"])
   assessment.set("is a citizen", true)
   expect assessment.reversal() is :possible(plan) and plan.total_cost == 400
   assessment.set("is a citizen", false)
@@ -103,7 +103,9 @@ test "a reversal is the cheapest way to the other verdict" (seed: u64, size: Fac
     outcome = model.forced_outcome(rule, model.facts_in(rule))
     match assessment.reversal() {
       :possible(plan) => expect outcome is some(now) and assessment.cheapest_way_to(not now) == plan
-      :impossible => expect outcome is some(now) and assessment.cheapest_way_to(not now) is none
+      :depends_on(_) | :impossible => {
+        expect outcome is some(now) and assessment.cheapest_way_to(not now) is none
+      }
       :undecided => expect outcome is none
     }
   }
@@ -116,5 +118,15 @@ test "a reversal is impossible just when the fixed facts rule it out" (seed: u64
     facts = model.facts_in(rule)
     only_fixed = model.knowing_only(facts, facts.filter(each => each.cost is none))
     expect (assessment.reversal() == :impossible) == (model.forced_outcome(rule, only_fixed) == now)
+  }
+}
+
+test "a reversal depends on just the unknowns that could allow it" (seed: u64, size: FactCount) {
+  for rule in model.random_rules(seed, size) {
+    assessment = Assessment(rule)
+    now = assessment.verdict() else continue
+    :depends_on(names) = assessment.reversal() else continue
+    open = model.facts_in(rule).filter(each => each.truth is none).map(each => each.name)
+    expect names == open.filter(name => model.could_open_a_way(rule, name, not now))
   }
 }

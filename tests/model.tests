@@ -121,3 +121,18 @@ pub fn could_matter(rule: Rule, name: Text) -> Bool {
     is_met(rule, world + [name]) != is_met(rule, world.filter(other => other != name))
   })
 }
+
+// Whether reaching the outcome hangs on this fact alone, for some way that the fixed facts could
+// be.
+pub fn could_open_a_way(rule: Rule, name: Text, outcome: Bool) -> Bool {
+  fixed = facts_in(rule).filter(fact => fact.cost is none)
+  fixed.any(fact => fact.name == name) and worlds(fixed).any(world => {
+    can_reach(rule, world + [name], outcome)
+      != can_reach(rule, world.filter(other => other != name), outcome)
+  })
+}
+
+fn can_reach(rule: Rule, fixed_world: World, outcome: Bool) -> Bool {
+  changeable = knowing_only(facts_in(rule).filter(fact => fact.cost is not none), [])
+  worlds(changeable).any(changed => is_met(rule, fixed_world + changed) == outcome)
+}
