@@ -39,3 +39,18 @@ test "a name prints as it is" {
   name = each("", " Über 18 ", "a: no", "two\nlines")
   expect "{negated(fact(name, true))}" == "not this: no\n  {name}: yes"
 }
+
+test "a line break in a name can't put a false line in the outline" {
+  rule = all_of([fact("has a lease: yes\n  has a reference", false)])
+  expect "{rule}".lines().size == 2
+}
+
+test "spaces before a name don't move its fact into another group" {
+  rule = all_of([any_of([fact("is a citizen", true)]), fact("  has a lease", false)])
+  expect "{rule}" == """
+    all of these: no
+      any of these: yes
+        is a citizen: yes
+      has a lease: no
+    """
+}
