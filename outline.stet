@@ -48,6 +48,9 @@ fn add_outline(rule: Rule, depth: Int, edit lines: List<Text>) -> Truth {
 spec fn as_bytes(lines: [Text]) -> [[u8]] { lines.map(line => line.bytes) }
 
 fn heading(rule: Rule) -> Text {
+  // Or it could add a line to the outline, or seem to be at another depth.
+  claim not result.bytes.has('\n') and not result.bytes.has('\r') and result.get(0) != ' '
+
   match rule {
     :fact(fact) => fact.name
     :negated(_) => "not this"

@@ -54,3 +54,35 @@ test "spaces before a name don't move its fact into another group" {
       has a lease: no
     """
 }
+
+// What might be mistaken for the outline's own layout, by a person or by a terminal.
+const awkward: List<Text> = [
+  " ",
+  "\n",
+  "\r",
+  "\t",
+  "\u{b}",
+  "\u{8}",
+  "\u{1b}[A",
+  "\u{85}",
+  "\u{a0}",
+  "\u{2028}",
+  "\u{202e}",
+  "\u{3000}",
+  ": yes",
+  "a",
+]
+
+test "whatever its name, a fact is one line at its own depth" (picks: List<u8>, rest: Text) {
+  name = picks.map(pick => awkward[pick % awkward.size]).join("") + rest
+  lines = "{all_of([negated(fact(name, false)), fact("last", true)])}".split('\n').list()
+  expect lines is ["all of these: yes", "  not this: yes", _, "  last: yes"]
+
+  shown = lines[2].strip_prefix("    ")?.strip_suffix(": no")?.char_list()
+  expect shown is some(chars)
+    and chars.first()?.is_space() != true
+    and not chars.any(c => c.is_unsafe_to_print())
+    and chars.filter(is_visible) == name.char_list().filter(is_visible)
+}
+
+fn is_visible(c: Char) -> Bool { not c.is_space() and not c.is_unsafe_to_print() }
