@@ -27,5 +27,6 @@
 
 ## Other rules
 - The cheapest way to the verdict that a rule already has is a plan with no changes.
-- An outline prints names as they are, so a name with a line break in it takes several lines.
+- An outline shows each line break or other control in a name as a space, and drops any spaces at
+  the name's start. Every call still takes and returns the exact name.
 - A rule that repeats a name can still be printed. Its outline treats each use as a separate fact.

@@ -97,10 +97,13 @@ These hold for every call that returns, on a rule of any size. meaning.stet defi
 - **An outline** is a line for each fact, negation and group, in order and indented by its depth, with
   its own name or count and its own verdict. That verdict is worked out from its parts' verdicts,
   which gives just what the facts force if no name is repeated.
+  - No name can put a line feed or a carriage return in it, or a space in its indent.
+  - A name with no controls in it and no space at its start is shown exactly.
 
 ## What's only tested
 - That other ties go to a group's earlier parts. Random rules of up to 80 facts are compared with a
   plain version of the search.
+- That an outline keeps every visible character of any other name, and shows none of its controls.
 - That a fact which is given no cost is fixed, and the wording of the two failures.
 - That calls return, and how fast. test/large.stet runs a rule with a million facts, and one with
   5,000 levels. The stack's depth and the arithmetic on totals and depths are checked at run time,

@@ -265,9 +265,16 @@ pub spec fn outline_of(rule: Rule, depth: Int) -> [[u8]] {
   [line_for(rule, depth)] + below
 }
 
+// Whether a name has no line break or other control in it, and doesn't start with a space.
+pub spec fn is_plain(name: Str) -> Bool {
+  every at, c in name.chars.remaining() {
+    not c.is_unsafe_to_print() and not (at == 0 and c.is_space())
+  }
+}
+
 pub spec fn line_for(rule: Rule, depth: Int) -> [u8] {
   subject = match rule {
-    :fact(fact) => fact.name.bytes
+    :fact(fact) => on_one_line(fact.name).bytes
     :negated(_) => "not this".bytes
     :group(:all, _) => "all of these".bytes
     :group(:any, _) => "any of these".bytes

@@ -52,12 +52,28 @@ fn heading(rule: Rule) -> Text {
   claim not result.bytes.has('\n') and not result.bytes.has('\r') and result.get(0) != ' '
 
   match rule {
-    :fact(fact) => fact.name
+    :fact(fact) => on_one_line(fact.name)
     :negated(_) => "not this"
     :group(:all, _) => "all of these"
     :group(:any, _) => "any of these"
     :group(:at_least(count), _) => "at least {count} of these"
   }
+}
+
+// Returns the name with a space for each line break or other control, and no space at its start.
+fn on_one_line(name: Str) -> Text {
+  claim not result.bytes.has('\n') and not result.bytes.has('\r') and result.get(0) != ' '
+  claim if is_plain(name) { result == name }
+
+  var line = ""
+  for c in name.chars {
+    invariant if is_plain(name) { line.bytes + _rest.bytes == name.bytes }
+
+    shown = if c.is_unsafe_to_print() { ' ' } else { c }
+    if not (line.is_empty() and shown.is_space()) { line.push_char(shown) }
+  }
+
+  line
 }
 
 fn in_words(truth: Truth) -> Str {

@@ -36,8 +36,13 @@ test "an at-least group prints its own count, whatever its size" {
 }
 
 test "a name prints as it is" {
-  name = each("", " Über 18 ", "a: no", "two\nlines")
+  name = each("", "Über 18 ", "a: no", "two  spaces", "10\u{a0}km", "C:\\new")
   expect "{negated(fact(name, true))}" == "not this: no\n  {name}: yes"
+}
+
+test "a name loses the spaces at its start, and its line breaks become spaces" {
+  (name, shown) = each((" Über 18 ", "Über 18 "), ("two\nlines", "two lines"), ("\n\t a", "a"))
+  expect "{negated(fact(name, true))}" == "not this: no\n  {shown}: yes"
 }
 
 test "a line break in a name can't put a false line in the outline" {
