@@ -140,11 +140,6 @@ proof fn sure_best_case_is_a_way(best: Rule, rule: Rule, outcome: Bool) {
   spec changes = changes_for(changeable)
   needs_are_of_facts(rule, outcome)
   changes_match_needs(changeable)
-  prove every a in all {
-    every b in all {
-      if a.fact.name == b.fact.name { a == b }
-    }
-  }
 
   prove every need in all { truth_after(need.fact, changes) == best_fact(need).truth }
   prove every world: World {
@@ -172,7 +167,6 @@ proof fn best_case_rules_out(best: Rule, rule: Rule, outcome: Bool) {
   } by {
     improvement_exists(world, rule, outcome)
     improvement_decides(improved(world, rule, outcome), world, best, rule, outcome)
-    prove agree_on(fixed_facts_in(rule), world, world)
   }
 }
 
@@ -211,6 +205,7 @@ proof fn way_is_not_ruled_out(changes: [Change], rule: Rule, outcome: Bool) {
   claim not is_ruled_out(outcome, rule)
 
   leaning_decides(rule, changes, outcome)
-  prove every fact in fixed_facts_in(rule) { truth_after(fact, changes) == fact.truth }
+
+  // This is that world, with the unknowns going the plan's way.
   prove is_possible(leaning(rule, changes, outcome), fixed_facts_in(rule), [])
 }

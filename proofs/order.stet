@@ -49,6 +49,8 @@ proof fn part_changes_are_in_order(kept: [Rule], parts: [Rule], end: Int, outcom
     part_changes_are_in_order(kept[..last], parts, end - 1, outcome)
     changes_are_in_order(kept[last], parts[end - 1], outcome)
     changes_join(earlier, latest)
+
+    // The last part's changes come after all the others.
     prove names == names_changed(earlier) + names_changed(latest)
     lists_join_in_order(names_changed(earlier), earlier_facts, names_changed(latest), last_facts)
   }

@@ -74,6 +74,7 @@ proof fn fewest_changes_are_all_needed(changes: List<Change>, outcome: Bool, rul
   require none_has_fewer_changes(changes.size, changes.sum(change => change.cost), outcome, rule)
   claim are_all_needed(changes, outcome, rule)
 
+  // What's left is still allowed, so it can only fail by not forcing the outcome.
   prove every at in 0..changes.size {
     not forces(facts_in(rule), changes.without(at), rule, outcome)
   } by {
