@@ -7,6 +7,15 @@
   for the cheapest way to a yes, or to a no, instead.
 - **Is a fact with no cost free or fixed?** Here it's fixed, so that a forgotten cost never tells
   someone to change their age.
+- **Should I be asked about an unknown that could make my plan cheaper?** Here I'm not, once some
+  plan is sure to work. So I may be told to pay 9,000 when, if I'm a citizen, 1 would do. The plan
+  could come with those questions instead.
+- **What's the reason when a group needs more parts than it has?** Here "at least 3 of" two parts is
+  pruned to "at least 1 of" none, which is true but tells me little. Such a rule is probably a
+  mistake, and could be refused instead.
+- **Are two spellings of a name one condition?** Here they're two, even if they look the same, as
+  when an é is one character or two. A rule that uses both may get a plan that nobody could follow.
+  Names that look alike could be refused as repeats instead.
 
 ## Rules that must always hold
 1. I'm told yes or no only if no unknown fact could make it otherwise, and "unknown" only if it
@@ -29,4 +38,5 @@
 - The cheapest way to the verdict that a rule already has is a plan with no changes.
 - An outline shows each line break or other control in a name as a space, and drops any spaces at
   the name's start. Every call still takes and returns the exact name.
-- A rule that repeats a name can still be printed. Its outline treats each use as a separate fact.
+- A rule that repeats a name can still be printed. Its outline treats each use as a separate fact,
+  so "a or not a" shows as unknown if a is.

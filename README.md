@@ -63,10 +63,13 @@ can `match` on it to show it your own way.
 - An empty `all_of` and `at_least(0, …)` are met. An empty `any_of`, and a count that's more than the
   group has, are not.
 
-No call tries combinations of facts, and each takes under a second on a million of them. The calls
-recurse, so nesting is limited by the stack: 200,000 levels worked in a Stet program, and 500,000
-panicked. An outline's indentation grows with the square of the depth. If strangers supply your
-rules, limit their depth as you read them.
+No call tries combinations of facts, and each takes under a second on a million of them. But `set`
+searches the rule each time, so 50,000 answers to a rule of 100,000 facts took 19 seconds. For that
+many, build the rule again.
+
+The calls recurse, so nesting is limited by the stack: 200,000 levels worked in a Stet program, and
+500,000 panicked. Printing gives out sooner, since an outline grows with the square of the depth:
+20,000 levels took 2 GB. If strangers supply your rules, limit their depth as you read them.
 
 ## What's proved
 These hold for every call that returns, on a rule of any size. meaning.stet defines their terms.
@@ -85,7 +88,7 @@ These hold for every call that returns, on a rule of any size. meaning.stet defi
   - Each alters its fact, and without it the outcome wouldn't be sure, even if it's free. They're in
     the rule's order, with no fact listed twice.
   - No changes that are sure to bring that outcome about cost less, or cost the same and are fewer.
-    If no plan is returned, there are no such changes.
+    If no plan is returned, no changes are sure to. Learning an unknown may reveal a cheaper plan.
 - **A reversal** is that plan for the opposite verdict, if there is one.
   - It's `:impossible` exactly when the known fixed facts force the verdict by themselves.
   - Otherwise `:depends_on` names exactly the unknown fixed facts that could decide whether it can
