@@ -5,29 +5,41 @@ part of verdict
 // The part of a rule that's enough to force an outcome, and what its facts cost in all.
 type Pruning { rule: Rule, price: Price }
 
-// Prices are ordered by cost and then by changes, so that a free change is only made if it's
-// needed.
-type Price { cost: i128, changes: Int }
+// Prices are ordered by cost, then by answers and then by changes, so that a question is only asked
+// if it could save something, and a free change is only made if it's needed.
+type Price { cost: i128, answers: Int, changes: Int }
 
 Price is Ordered
 
-const free = Price { cost: 0, changes: 0 }
+const free = Price { cost: 0, answers: 0, changes: 0 }
 
 fn Price.plus(self, other: Price) -> Price {
-  Price { cost: @cost + other.cost, changes: @changes + other.changes }
+  Price {
+    cost: @cost + other.cost,
+    answers: @answers + other.answers,
+    changes: @changes + other.changes,
+  }
 }
 
-// A reason and a plan of changes are found by the same search, with different prices.
-type Pricing = per_fact | per_change
+// A reason, a plan of changes and a hope are found by the same search, with different prices.
+type Pricing = per_fact | per_change | hopeful
+
+// Returns whether the search would count on a fact's answer, and not change it. Asking about a fact
+// that's free to change would save nothing.
+fn Pricing.asks_about(self, fact: Fact) -> Bool {
+  self is :hopeful and fact.truth is none and fact.cost != 0
+}
 
 // Returns the price of relying on a fact to be `wanted`, or none if it can't be relied on.
 fn Pricing.price(self, fact: Fact, wanted: Bool) -> Price? {
   match self {
-    :per_fact => if fact.truth == wanted { Price { cost: 1, changes: 0 } } else { none }
-    :per_change => if fact.truth == wanted {
+    :per_fact => if fact.truth == wanted { Price { ..free, cost: 1 } } else { none }
+    :per_change | :hopeful => if fact.truth == wanted {
       free
+    } else if @asks_about(fact) {
+      Price { ..free, answers: 1 }
     } else {
-      Price { cost: try fact.cost, changes: 1 }
+      Price { ..free, cost: try fact.cost, changes: 1 }
     }
   }
 }
@@ -139,8 +151,9 @@ fn pick_cheapest(prices: [Price?], count: Int) -> List<Bool>? {
   is_picked
 }
 
-// Adds the changes that would bring every fact of a pruned rule in line with `outcome`.
-fn add_changes(pruned: Rule, outcome: Bool, edit changes: List<Change>) {
+// Adds the changes that would bring every fact of a pruned rule in line with `outcome`, apart from
+// those that are asked about.
+fn add_changes(pruned: Rule, outcome: Bool, pricing: Pricing, edit changes: List<Change>) {
   proved require every need in needs(pruned, outcome) {
     can_rely_on(need.fact, need.wanted, :per_change)
   }
@@ -148,18 +161,29 @@ fn add_changes(pruned: Rule, outcome: Bool, edit changes: List<Change>) {
   claim changes == old changes + changes_for(needs(pruned, outcome))
 
   match pruned {
-    :fact(fact) => if fact.truth != outcome {
+    :fact(fact) => if fact.truth != outcome and not pricing.asks_about(fact) {
       prove fact.cost is not none  // So the panic below can't happen.
       cost = fact.cost else panic("a pruning never relies on changing a fixed fact")
       changes.push(Change { name: fact.name, to: outcome, cost })
     }
-    :negated(inner) => add_changes(inner, not outcome, edit changes)
+    :negated(inner) => add_changes(inner, not outcome, pricing, edit changes)
     :group(_, parts) => for at, part in parts {
       invariant changes
         == old changes + changes_for(parts[..at].flat_map(done => needs(done, outcome)))
 
-      add_changes(part, outcome, edit changes)
+      add_changes(part, outcome, pricing, edit changes)
       proof changes_join(parts[..at].flat_map(done => needs(done, outcome)), needs(part, outcome))
     }
+  }
+}
+
+// Adds the answers that a hopeful pruning counts on.
+fn add_answers(pruned: Rule, outcome: Bool, edit answers: List<Answer>) {
+  match pruned {
+    :fact(fact) => if Pricing.hopeful.asks_about(fact) {
+      answers.push(Answer { name: fact.name, truth: outcome })
+    }
+    :negated(inner) => add_answers(inner, not outcome, edit answers)
+    :group(_, parts) => for part in parts { add_answers(part, outcome, edit answers) }
   }
 }

@@ -111,10 +111,31 @@ pub fn Assessment.cheapest_way_to(self, outcome: Bool) -> Plan? {
   pruning = try found
   proof pruning_is_a_plan(pruning, @rule, outcome)
   var changes = List<Change>()
-  add_changes(pruning.rule, outcome, edit changes)
+  add_changes(pruning.rule, outcome, :per_change, edit changes)
   proof fewest_changes_are_all_needed(changes, outcome, @rule)  // Or a shorter plan would do.
   proof changes_are_in_order(pruning.rule, @rule, outcome)
   Plan { changes, total_cost: pruning.price.cost }
+}
+
+// The unknown fact called `name` would have to turn out to be `truth`.
+pub data Answer { name: Text, truth: Bool }
+
+// If the answers come out as hoped, the changes are all that's left to do. The total is theirs,
+// since an answer costs nothing.
+pub data Hope { answers: List<Answer>, changes: List<Change>, total_cost: i128 }
+
+// Returns the cheapest way to make the verdict `outcome` if the unknown facts turn out well.
+// Returns none if no answers could beat the cheapest sure plan, or the outcome is ruled out. Ask a
+// hope's questions, `set` the answers and call this again, before you quote a plan's price.
+pub fn Assessment.hope_of(self, outcome: Bool) -> Hope? {
+  pruning = try prune(@rule, outcome, :hopeful)
+  var answers = List<Answer>(), changes = List<Change>()
+  add_answers(pruning.rule, outcome, edit answers)
+  add_changes(pruning.rule, outcome, :hopeful, edit changes)
+
+  // A sure plan is a hope with no answers, so it wins unless some hope costs strictly less.
+  if answers.is_empty() { return none }
+  Hope { answers, changes, total_cost: pruning.price.cost }
 }
 
 // `depends_on` means that whether it can be done turns on the named facts, which are fixed and

@@ -1,0 +1,118 @@
+import verdict { Answer, Assessment, Change, Cost, Hope, Plan, Rule }
+import verdict { all_of, any_of, at_least, fact, negated, unknown }
+
+fn yes(name: Str) -> Answer { Answer { name, truth: true } }
+
+fn no(name: Str) -> Answer { Answer { name, truth: false } }
+
+fn buy(name: Str, cost: Cost) -> Change { Change { name, to: true, cost } }
+
+fn bond_or_form(bond: Cost, form: Cost) -> Rule {
+  any_of([fact("bond", false, bond), all_of([fact("citizen", unknown), fact("form", false, form)])])
+}
+
+test "someone is asked about citizenship before they're sent to pay a bond" {
+  var assessment = Assessment(bond_or_form(9000, 1))
+  bond = Plan { changes: [buy("bond", 9000)], total_cost: 9000 }
+  expect assessment.hope_of(true)
+    == Hope { answers: [yes("citizen")], changes: [buy("form", 1)], total_cost: 1 }
+  expect assessment.reversal() == :possible(bond)
+  expect assessment.questions().is_empty()
+
+  assessment.set("citizen", true)
+  expect assessment.hope_of(true) is none
+  expect assessment.cheapest_way_to(true) == Plan { changes: [buy("form", 1)], total_cost: 1 }
+
+  assessment.set("citizen", false)
+  expect assessment.hope_of(true) is none
+  expect assessment.cheapest_way_to(true) == bond
+}
+
+test "there's no hope if asking would save nothing" {
+  expect Assessment(bond_or_form(100, 100)).hope_of(true) is none
+}
+
+test "a hope can count on a no, and on a fact that could be paid for" {
+  var assessment = Assessment(all_of([
+    fact("fee", false, cost: 50),
+    fact("reference", unknown, cost: 60),
+    negated(fact("banned", unknown)),
+  ]))
+
+  expect assessment.cheapest_way_to(true) is none
+  expect assessment.hope_of(true)
+    == Hope { answers: [yes("reference"), no("banned")], changes: [buy("fee", 50)], total_cost: 50 }
+
+  assessment.set("banned", false)
+  expect assessment.cheapest_way_to(true)?.total_cost == 110
+  expect assessment.hope_of(true)
+    == Hope { answers: [yes("reference")], changes: [buy("fee", 50)], total_cost: 50 }
+
+  assessment.set("reference", false)
+  expect assessment.hope_of(true) is none
+}
+
+test "when an answer disappoints, the next hope counts on others" {
+  documents: List<Rule> = [
+    fact("passport", unknown),
+    fact("bill", unknown, cost: 30),
+    fact("lease", false, cost: 400),
+    fact("payslip", false, cost: 20),
+    fact("licence", unknown),
+  ]
+
+  var assessment = Assessment(all_of([fact("fee", false, cost: 5), at_least(2, documents)]))
+  expect assessment.cheapest_way_to(true)?.total_cost == 55
+  expect assessment.hope_of(true)
+    == Hope { answers: [yes("passport"), yes("bill")], changes: [buy("fee", 5)], total_cost: 5 }
+
+  assessment.set("passport", false)
+  expect assessment.hope_of(true)
+    == Hope { answers: [yes("bill"), yes("licence")], changes: [buy("fee", 5)], total_cost: 5 }
+
+  assessment.set("bill", false)
+  assessment.set("licence", true)
+  expect assessment.hope_of(true) is none
+  expect assessment.cheapest_way_to(true)
+    == Plan { changes: [buy("fee", 5), buy("payslip", 20)], total_cost: 25 }
+}
+
+test "fewer answers win over fewer changes" {
+  rule = any_of([
+    all_of([fact("a", unknown), fact("b", unknown), fact("c", false, cost: 10)]),
+    all_of([fact("d", unknown), fact("e", false, cost: 4), fact("f", false, cost: 6)]),
+    fact("g", false, cost: 11),
+  ])
+
+  expect Assessment(rule).hope_of(true)
+    == Hope { answers: [yes("d")], changes: [buy("e", 4), buy("f", 6)], total_cost: 10 }
+}
+
+test "an unknown verdict has a hope of each outcome" {
+  assessment =
+    Assessment(all_of([fact("resident", true, cost: 500), fact("insured", unknown, cost: 80)]))
+
+  expect assessment.verdict() == unknown
+  expect assessment.hope_of(true) == Hope { answers: [yes("insured")], changes: [], total_cost: 0 }
+  expect assessment.hope_of(false) == Hope { answers: [no("insured")], changes: [], total_cost: 0 }
+}
+
+test "there's no hope of an outcome that's ruled out, or that the rule already has" {
+  rule = all_of([fact("over 18", false), fact("citizen", unknown), fact("fee", false, cost: 50)])
+  expect Assessment(rule).hope_of(each(true, false)) is none
+}
+
+test "an unknown that's free to change isn't asked about" {
+  free_consent = all_of([fact("fee", false, cost: 50), fact("consent", unknown, cost: 0)])
+  expect Assessment(free_consent).hope_of(true) is none
+
+  changes: List<Change> = [buy("fee", 50), buy("consent", 0)]
+  expect Assessment(all_of([free_consent, fact("citizen", unknown)])).hope_of(true)
+    == Hope { answers: [yes("citizen")], changes, total_cost: 50 }
+}
+
+test "a hope's costs add up exactly, and can save as little as 1" {
+  most = Int.max_value()
+  rule = all_of([fact("a", false, most), fact("b", false, most), fact("c", unknown, cost: 1)])
+  expect Assessment(rule).hope_of(true)?.total_cost == i128(most) * 2
+}
