@@ -27,6 +27,20 @@ fn try_wide_rule(size: Size) {
 
   hopeful = Assessment(all_of([open.rule, fact("last", false, cost: 1)]))
   check("depends_on", hopeful.reversal() is :depends_on(names) and names.size == size - 1)
+
+  // Half of the facts are asked about, which leaves the cheaper half of the rest to pay for.
+  quarter = size / 4
+  half_known = Assessment(at_least(half + quarter, List.filled_by(size, i => {
+    if i % 2 == 0 { fact("f{i}", unknown, 1) } else { fact("f{i}", false, i / 2 * 7919 % half) }
+  })))
+
+  check(
+    "hope_of",
+    half_known.hope_of(true) is some(hope)
+      and hope.answers.size == half
+      and hope.changes.size == quarter
+      and hope.total_cost == quarter * (quarter - 1) / 2,
+  )
 }
 
 // Each level needs one more fact, so every answer is as deep as the rule.
@@ -44,6 +58,7 @@ fn try_deep_rule(depth: Size) {
 
   var open = Assessment(chain(depth, unknown))
   check("cheapest_way_to", open.cheapest_way_to(true)?.total_cost == depth)
+  check("hope_of", open.hope_of(true)?.answers.size == depth)
   open.set("f0", true)
   check("questions", open.questions().size == depth - 1)
 }

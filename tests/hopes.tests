@@ -1,5 +1,6 @@
 import verdict { Answer, Assessment, Change, Cost, Hope, Plan, Rule }
 import verdict { all_of, any_of, at_least, fact, negated, unknown }
+import ./model { FactCount }
 
 fn yes(name: Str) -> Answer { Answer { name, truth: true } }
 
@@ -115,4 +116,50 @@ test "a hope's costs add up exactly, and can save as little as 1" {
   most = Int.max_value()
   rule = all_of([fact("a", false, most), fact("b", false, most), fact("c", unknown, cost: 1)])
   expect Assessment(rule).hope_of(true)?.total_cost == i128(most) * 2
+}
+
+test "a hope is the best of all, if it beats every plan" (
+  seed: u64,
+  size: FactCount,
+  outcome: Bool,
+) {
+  for rule in model.random_rules(seed, size) {
+    all = model.hopes(rule, outcome)
+    plans = all.filter(hope => hope.answers.is_empty())
+    worth_asking = all.filter(hope => plans.all(plan => hope.total_cost < plan.total_cost))
+
+    found = Assessment(rule).hope_of(outcome)
+    expect (found is none) == worth_asking.is_empty()
+    hope = found else continue
+
+    expect worth_asking.has(hope)
+    for other in all { expect model.rank(hope) <= model.rank(other) }
+  }
+}
+
+// `truths` is how the unknown facts really are, which the caller only learns by asking.
+test "asking until there's no hope gets the price that knowing everything would" (
+  seed: u64,
+  size: FactCount,
+  outcome: Bool,
+  truths: [Bool; 6],
+) {
+  for rule in model.random_rules(seed, size) {
+    var all_known = Assessment(rule), asked = Assessment(rule), unasked = Map<Text, Bool>()
+    for at, each in model.facts_in(rule).filter(each => each.truth is none) {
+      all_known.set(each.name, truths[at])
+      unasked[each.name] = truths[at]
+    }
+
+    while asked.hope_of(outcome) is some(hope) {
+      expect not hope.answers.is_empty()
+      for answer in hope.answers {
+        truth = unasked.swap_remove(answer.name) else panic("{answer.name} is already known")
+        asked.set(answer.name, truth)
+      }
+    }
+
+    expect asked.cheapest_way_to(outcome)?.total_cost
+      == all_known.cheapest_way_to(outcome)?.total_cost
+  }
 }

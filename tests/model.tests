@@ -2,7 +2,7 @@
 // to compare it on. It uses the package's types and none of its logic.
 
 import random
-import verdict { Change, Cost, Fact, Rule }
+import verdict { Answer, Change, Cost, Fact, Hope, Rule }
 
 // A world is one way that the facts could be: the names of those that are true.
 pub type World = List<Text>
@@ -113,6 +113,48 @@ pub fn after_changes(facts: [Fact], changes: [Change]) -> List<Fact> {
     change = changes.first_where(each => each.name == fact.name) else return fact
     Fact { ..fact, truth: change.to }
   })
+}
+
+// Returns every way that some or all of the unknown facts could turn out.
+pub fn possible_answers(facts: [Fact]) -> List<List<Answer>> {
+  var all: List<List<Answer>> = [[]]
+  for fact in facts.filter(each => each.truth is none) {
+    before = copy all
+    for truth in [true, false] {
+      all += before.map(answers => answers + [Answer { name: fact.name, truth }])
+    }
+  }
+
+  all
+}
+
+pub fn after_answers(facts: [Fact], answers: [Answer]) -> List<Fact> {
+  facts.map(fact => {
+    answer = answers.first_where(each => each.name == fact.name) else return fact
+    Fact { ..fact, truth: answer.truth }
+  })
+}
+
+// Returns every hope of the outcome, however dear. Those with no answers are the sure plans.
+pub fn hopes(rule: Rule, outcome: Bool) -> List<Hope> {
+  facts = facts_in(rule)
+  var all = List<Hope>()
+  for answers in possible_answers(facts) {
+    answered = after_answers(facts, answers)
+    not_asked = facts.filter(fact => not answers.any(answer => answer.name == fact.name))
+    for changes in possible_changes(not_asked) {
+      if forced_outcome(rule, after_changes(answered, changes)) == outcome {
+        all.push(Hope { answers, changes, total_cost: changes.sum(change => change.cost) })
+      }
+    }
+  }
+
+  all
+}
+
+// The lower, the better.
+pub fn rank(hope: Hope) -> (i128, Int, Int) {
+  (hope.total_cost, hope.answers.size, hope.changes.size)
 }
 
 // Whether the rule's outcome hangs on this fact alone, in some world that's still possible.

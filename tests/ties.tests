@@ -1,7 +1,7 @@
 // No claim says which of two equally good answers is given. These tests do, on rules too large for
 // the model that tries every combination.
 
-import verdict { Assessment, Change, Fact, Rule, at_least, fact }
+import verdict { Assessment, Change, Fact, Hope, Rule, at_least, fact }
 import ./model
 
 type LargeFactCount = Int where 7 <= it <= 80
@@ -50,6 +50,27 @@ fn plain_plan(rule: Rule, outcome: Bool) -> List<Change>? {
   }
 }
 
+// The best hope, even if it's no better than a sure plan.
+fn plain_hope(rule: Rule, outcome: Bool) -> Hope? {
+  match rule {
+    :fact(_) => model.hopes(rule, outcome).min_by(hope => model.rank(hope))
+    :negated(inner) => plain_hope(inner, not outcome)
+    :group(_, parts) => {
+      var hopes = parts.filter_map(part => plain_hope(part, outcome))
+      if hopes.size < parts_wanted(rule, outcome) { return none }
+      while hopes.size > parts_wanted(rule, outcome) {
+        hopes.remove(last_of_the_worst(hopes.map(hope => model.rank(hope))))
+      }
+
+      Hope {
+        answers: hopes.flat_map(hope => hope.answers),
+        changes: hopes.flat_map(hope => hope.changes),
+        total_cost: hopes.sum(hope => hope.total_cost),
+      }
+    }
+  }
+}
+
 fn last_of_the_worst<Rank: Ordered>(ranks: [Rank]) -> Int {
   ranks.find_last_where(rank => ranks.all(other => other <= rank)) else panic("there are no ranks")
 }
@@ -65,6 +86,17 @@ test "of equally good plans, the earlier parts' is given" (seed: u64, size: Larg
   for rule in model.random_rules(seed, size) {
     for outcome in [true, false] {
       expect Assessment(rule).cheapest_way_to(outcome)?.changes == plain_plan(rule, outcome)
+    }
+  }
+}
+
+test "of equally good hopes, the earlier parts' is given" (seed: u64, size: LargeFactCount) {
+  for rule in model.random_rules(seed, size) {
+    for outcome in [true, false] {
+      best = plain_hope(rule, outcome)
+      sure_cost = plain_plan(rule, outcome).map(changes => changes.sum(change => change.cost))
+      is_no_better = best is some(hope) and sure_cost is some(cost) and cost <= hope.total_cost
+      expect Assessment(rule).hope_of(outcome) == if is_no_better { none } else { best }
     }
   }
 }
