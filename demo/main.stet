@@ -1,7 +1,7 @@
 // Takes one applicant through a housing grant: what to ask, why they're refused, and what would
 // change that. Costs are in dollars, and a fact with no cost is fixed.
 
-import verdict { Assessment, Rule, all_of, any_of, at_least, fact, negated, unknown }
+import verdict { Assessment, Plan, Rule, all_of, any_of, at_least, fact, negated, unknown }
 
 fn housing_grant() -> Rule {
   all_of([
@@ -16,23 +16,38 @@ fn housing_grant() -> Rule {
   ])
 }
 
+fn ask(preamble: Str, questions: [Text]) {
+  Console.print("{preamble} We still need to know whether the applicant:")
+  for question in questions { Console.print("  {question}") }
+}
+
 fn report(assessment: Assessment) {
-  reason = assessment.reason() else {
-    Console.print("It's too soon to say. We still need to know whether the applicant:")
-    for question in assessment.questions() { Console.print("  {question}") }
-    return
+  is_granted = assessment.verdict() == true
+  if assessment.reason() is some(reason) {
+    Console.print(if is_granted { "Granted, because:" } else { "Refused, because:" })
+    Console.print("{reason}")
   }
 
-  Console.print(
-    if assessment.verdict() == true { "Granted, because:" } else { "Refused, because:" }
-  )
-  Console.print("{reason}")
-
-  if assessment.reversal() is :possible(plan) {
-    Console.print("That can be reversed for ${plan.total_cost}:")
-    for change in plan.changes {
-      Console.print("  make \"{change.name}\" {change.to} (${change.cost})")
+  match assessment.reversal() {
+    :undecided => ask("It's too soon to say.", assessment.questions())
+    :impossible => Console.print("That can't be reversed.")
+    :depends_on(names) => ask("It's too soon to say if that can be reversed.", names)
+    :possible(plan) => {
+      // Nobody is sent to pay while an answer could still lower the price.
+      if assessment.hope_of(not is_granted) is some(hope) {
+        names = hope.answers.map(answer => answer.name)
+        ask("That can be reversed, but the price may come down.", names)
+      } else {
+        quote(plan)
+      }
     }
+  }
+}
+
+fn quote(plan: Plan) {
+  Console.print("That can be reversed for ${plan.total_cost}:")
+  for change in plan.changes {
+    Console.print("  make \"{change.name}\" {change.to} (${change.cost})")
   }
 }
 
@@ -42,5 +57,9 @@ fn main() {
 
   Console.print("\nThe applicant only moved here last year.\n")
   assessment.set("has lived here for five years", false)
+  report(assessment)
+
+  Console.print("\nThe applicant has found a payslip.\n")
+  assessment.set("has proof of income", true)
   report(assessment)
 }

@@ -17,9 +17,58 @@ test "the applicant is asked what matters, told why, and shown the cheapest way 
         has a signed lease: no
         has a landlord's reference: no
         has lived here for five years: no
-    That can be reversed for $85:
-      make "has proof of income" true ($25)
+    That can be reversed, but the price may come down. We still need to know whether the applicant:
+      has proof of income
+
+    The applicant has found a payslip.
+
+    Refused, because:
+    all of these: no
+      at least 1 of these: no
+        has a signed lease: no
+        has a landlord's reference: no
+        has lived here for five years: no
+    That can be reversed for $60:
       make "has a landlord's reference" true ($60)
+
+    """
+}
+
+fn report_on(rule: Rule) -> Text {
+  var stdout = FakeStdout.new()
+  with Console = edit stdout { report(Assessment(rule)) }
+  stdout.out.utf8_lossy()
+}
+
+test "the applicant is told when nothing would help" {
+  expect report_on(fact("is a citizen", false)) == """
+    Refused, because:
+    is a citizen: no
+    That can't be reversed.
+
+    """
+}
+
+test "the applicant is asked about a fixed fact that a reversal depends on" {
+  rule = all_of([fact("has a lease", false, cost: 400), fact("is a citizen", unknown)])
+  expect report_on(rule) == """
+    Refused, because:
+    all of these: no
+      has a lease: no
+    It's too soon to say if that can be reversed. We still need to know whether the applicant:
+      is a citizen
+
+    """
+}
+
+test "the price of reversing a grant waits for its answers too" {
+  rule = any_of([fact("has a lease", true, cost: 400), fact("has a reference", unknown, cost: 60)])
+  expect report_on(rule) == """
+    Granted, because:
+    any of these: yes
+      has a lease: yes
+    That can be reversed, but the price may come down. We still need to know whether the applicant:
+      has a reference
 
     """
 }
