@@ -88,6 +88,7 @@ fn regroup(quorum: Quorum, take options: List<Pruning?>, is_kept: [Bool]) -> Pru
     and same == quorum
     and parts == kept_rules(old options, is_kept)
   claim result.price.cost == kept_cost(old options, is_kept)
+  claim result.price.answers == kept_answers(old options, is_kept)
   claim result.price.changes == kept_changes(old options, is_kept)
 
   var kept = List<Rule>(), price = free
@@ -155,10 +156,10 @@ fn pick_cheapest(prices: [Price?], count: Int) -> List<Bool>? {
 // those that are asked about.
 fn add_changes(pruned: Rule, outcome: Bool, pricing: Pricing, edit changes: List<Change>) {
   proved require every need in needs(pruned, outcome) {
-    can_rely_on(need.fact, need.wanted, :per_change)
+    can_rely_on(need.fact, need.wanted, pricing)
   }
 
-  claim changes == old changes + changes_for(needs(pruned, outcome))
+  claim changes == old changes + changes_for(needs(pruned, outcome), pricing)
 
   match pruned {
     :fact(fact) => if fact.truth != outcome and not pricing.asks_about(fact) {
@@ -169,10 +170,14 @@ fn add_changes(pruned: Rule, outcome: Bool, pricing: Pricing, edit changes: List
     :negated(inner) => add_changes(inner, not outcome, pricing, edit changes)
     :group(_, parts) => for at, part in parts {
       invariant changes
-        == old changes + changes_for(parts[..at].flat_map(done => needs(done, outcome)))
+        == old changes + changes_for(parts[..at].flat_map(done => needs(done, outcome)), pricing)
 
       add_changes(part, outcome, pricing, edit changes)
-      proof changes_join(parts[..at].flat_map(done => needs(done, outcome)), needs(part, outcome))
+      proof changes_join(
+        parts[..at].flat_map(done => needs(done, outcome)),
+        needs(part, outcome),
+        pricing,
+      )
     }
   }
 }

@@ -113,7 +113,7 @@ pub fn Assessment.cheapest_way_to(self, outcome: Bool) -> Plan? {
   var changes = List<Change>()
   add_changes(pruning.rule, outcome, :per_change, edit changes)
   proof fewest_changes_are_all_needed(changes, outcome, @rule)  // Or a shorter plan would do.
-  proof changes_are_in_order(pruning.rule, @rule, outcome)
+  proof changes_are_in_order(pruning.rule, @rule, outcome, :per_change)
   Plan { changes, total_cost: pruning.price.cost }
 }
 

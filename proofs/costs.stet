@@ -21,18 +21,41 @@ spec fn bill(all: [Need], world: World, pricing: Pricing) -> Int {
   all.sum(need => if holds(need, world) { cost_of(need.fact, need.wanted, pricing) } else { 0 })
 }
 
+// How many of the needs that hold in a world would take an answer.
+spec fn answers_due(all: [Need], world: World, pricing: Pricing) -> Int {
+  claim pricing is :hopeful or result == 0
+
+  all.count(need => holds(need, world) and takes_an_answer(need.fact, pricing))
+}
+
 // How many of the needs that hold in a world would take a change.
-spec fn changes_due(all: [Need], world: World) -> Int {
-  all.count(need => holds(need, world) and need.fact.truth != need.wanted)
+spec fn changes_due(all: [Need], world: World, pricing: Pricing) -> Int {
+  all.count(need => holds(need, world) and takes_a_change(need, pricing))
 }
 
-// Whether a price is lower than a world's bill, or is the same and has no more changes.
+// A Price whose numbers have no limit.
+spec data Tally { cost: Int, answers: Int, changes: Int }
+
+spec fn as_tally(price: Price) -> Tally {
+  Tally { cost: price.cost, answers: price.answers, changes: price.changes }
+}
+
+spec fn all_due(all: [Need], world: World, pricing: Pricing) -> Tally {
+  Tally {
+    cost: bill(all, world, pricing),
+    answers: answers_due(all, world, pricing),
+    changes: changes_due(all, world, pricing),
+  }
+}
+
 spec fn is_no_dearer(price: Price, all: [Need], world: World, pricing: Pricing) -> Bool {
-  is_at_most(price.cost, price.changes, bill(all, world, pricing), changes_due(all, world))
+  is_at_most(as_tally(price), all_due(all, world, pricing))
 }
 
-spec fn is_at_most(cost: Int, changes: Int, other_cost: Int, other_changes: Int) -> Bool {
-  cost < other_cost or (cost == other_cost and changes <= other_changes)
+spec fn is_at_most(a: Tally, b: Tally) -> Bool {
+  if a.cost != b.cost { return a.cost < b.cost }
+  if a.answers != b.answers { return a.answers < b.answers }
+  a.changes <= b.changes
 }
 
 spec fn is_cheapest(price: Price?, rule: Rule, outcome: Bool, pricing: Pricing) -> Bool {
@@ -92,10 +115,12 @@ proof fn exchange(
   spec extra = paid_for - is_kept[..parts.size].count(pick => pick)
   spec all = parts.flat_map(part => needs(part, outcome))
   claim is_at_most(
-    kept_cost(options, is_kept) + cutoff.cost * extra,
-    kept_changes(options, is_kept) + cutoff.changes * extra,
-    bill(all, world, pricing),
-    changes_due(all, world),
+    Tally {
+      cost: kept_cost(options, is_kept) + cutoff.cost * extra,
+      answers: kept_answers(options, is_kept) + cutoff.answers * extra,
+      changes: kept_changes(options, is_kept) + cutoff.changes * extra,
+    },
+    all_due(all, world, pricing),
   )
 
   if parts.size > 0 {
@@ -108,6 +133,7 @@ spec fn are_cheapest(prices: [Price?], parts: [Rule], outcome: Bool, pricing: Pr
   prices.size == parts.size and every i, price in prices {
     is_cheapest(price, parts[i], outcome, pricing)
       and (price?.cost else 0) >= 0
+      and (price?.answers else 0) >= 0
       and (price?.changes else 0) >= 0
   }
 }
@@ -173,7 +199,8 @@ proof fn group_is_cheapest(
   require are_cheapest(prices, parts, outcome, pricing), options.size == parts.size
   require every i, option in options { prices[i] == option?.price }
   require picks_cheapest(is_kept, prices, parts_to_keep(quorum, parts.size, outcome))
-  require price.cost == kept_cost(options, is_kept), price.changes == kept_changes(options, is_kept)
+  require price.cost == kept_cost(options, is_kept), price.answers == kept_answers(options, is_kept)
+  require price.changes == kept_changes(options, is_kept)
   claim is_cheapest(price, :group(quorum, parts), outcome, pricing)
 
   prove every world: World {

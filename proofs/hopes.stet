@@ -137,9 +137,9 @@ proof fn sure_best_case_is_a_way(best: Rule, rule: Rule, outcome: Bool) {
 
   spec all = needs(rule, outcome)
   spec changeable = all.filter(need => need.fact.cost is not none)
-  spec changes = changes_for(changeable)
+  spec changes = changes_for(changeable, :per_change)
   needs_are_of_facts(rule, outcome)
-  changes_match_needs(changeable)
+  changes_match_needs(changeable, :per_change)
 
   prove every need in all { truth_after(need.fact, changes) == best_fact(need).truth }
   prove every world: World {

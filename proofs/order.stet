@@ -13,24 +13,38 @@ proof fn lists_join_in_order(a: [Text], a_facts: [Fact], b: [Text], b_facts: [Fa
   filter_same(b_names, name => (a + b).has(name), name => b.has(name))
 }
 
-spec fn names_changed(all: [Need]) -> [Text] { changes_for(all).map(change => change.name) }
+spec fn names_where(all: [Need], is_listed: fn(Need) -> Bool) -> [Text] {
+  all.filter(is_listed).map(need => need.fact.name)
+}
 
-proof fn changes_are_in_order(pruned: Rule, rule: Rule, outcome: Bool) {
+// Whichever of a pruning's facts are listed, they're in the rule's order.
+proof fn kept_names_are_in_order(
+  pruned: Rule,
+  rule: Rule,
+  outcome: Bool,
+  is_listed: fn(Need) -> Bool,
+) {
   require names_differ(facts_in(rule)), is_pruned_from(pruned, rule, outcome)
-  claim are_listed_in_order(names_changed(needs(pruned, outcome)), facts_in(rule))
+  claim are_listed_in_order(names_where(needs(pruned, outcome), is_listed), facts_in(rule))
 
   if rule is :negated(inner) and pruned is :negated(kept) {
-    changes_are_in_order(kept, inner, not outcome)
+    kept_names_are_in_order(kept, inner, not outcome, is_listed)
   } else if rule is :group(_, parts) and pruned is :group(_, kept) {
-    part_changes_are_in_order(kept, parts, parts.size, outcome)
+    kept_parts_are_in_order(kept, parts, parts.size, outcome, is_listed)
   }
 }
 
-proof fn part_changes_are_in_order(kept: [Rule], parts: [Rule], end: Int, outcome: Bool) {
+proof fn kept_parts_are_in_order(
+  kept: [Rule],
+  parts: [Rule],
+  end: Int,
+  outcome: Bool,
+  is_listed: fn(Need) -> Bool,
+) {
   require 0 <= end <= parts.size, are_pruned_from(kept, parts, end, outcome)
 
   spec facts = parts[..end].flat_map(part => facts_in(part))
-  spec names = names_changed(kept.flat_map(part => needs(part, outcome)))
+  spec names = names_where(kept.flat_map(part => needs(part, outcome)), is_listed)
 
   require names_differ(facts)
 
@@ -40,20 +54,36 @@ proof fn part_changes_are_in_order(kept: [Rule], parts: [Rule], end: Int, outcom
   spec earlier_facts = parts[..end - 1].flat_map(part => facts_in(part))
   spec last_facts = facts_in(parts[end - 1])
   if are_pruned_from(kept, parts, end - 1, outcome) {
-    part_changes_are_in_order(kept, parts, end - 1, outcome)
+    kept_parts_are_in_order(kept, parts, end - 1, outcome, is_listed)
     lists_join_in_order(names, earlier_facts, [], last_facts)
   } else {
     last = kept.size - 1
-    spec earlier = kept[..last].flat_map(part => needs(part, outcome))
-    spec latest = needs(kept[last], outcome)
-    part_changes_are_in_order(kept[..last], parts, end - 1, outcome)
-    changes_are_in_order(kept[last], parts[end - 1], outcome)
-    changes_join(earlier, latest)
+    spec earlier = names_where(kept[..last].flat_map(part => needs(part, outcome)), is_listed)
+    spec latest = names_where(needs(kept[last], outcome), is_listed)
+    kept_parts_are_in_order(kept[..last], parts, end - 1, outcome, is_listed)
+    kept_names_are_in_order(kept[last], parts[end - 1], outcome, is_listed)
 
-    // The last part's changes come after all the others.
-    prove names == names_changed(earlier) + names_changed(latest)
-    lists_join_in_order(names_changed(earlier), earlier_facts, names_changed(latest), last_facts)
+    // The last part's names come after all the others.
+    prove names == earlier + latest
+    lists_join_in_order(earlier, earlier_facts, latest, last_facts)
   }
+}
+
+proof fn changes_keep_their_order(all: [Need], pricing: Pricing) {
+  claim changes_for(all, pricing).map(change => change.name)
+    == names_where(all, need => takes_a_change(need, pricing))
+
+  if all.size > 0 { changes_keep_their_order(all[..all.size - 1], pricing) }
+}
+
+proof fn changes_are_in_order(pruned: Rule, rule: Rule, outcome: Bool, pricing: Pricing) {
+  require names_differ(facts_in(rule)), is_pruned_from(pruned, rule, outcome)
+
+  spec changes = changes_for(needs(pruned, outcome), pricing)
+  claim are_listed_in_order(changes.map(change => change.name), facts_in(rule))
+
+  changes_keep_their_order(needs(pruned, outcome), pricing)
+  kept_names_are_in_order(pruned, rule, outcome, need => takes_a_change(need, pricing))
 }
 
 proof fn open_names_are_in_order(rule: Rule) {

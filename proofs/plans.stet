@@ -2,37 +2,39 @@
 
 part of verdict
 
-spec fn changes_for(all: [Need]) -> [Change] {
+spec fn changes_for(all: [Need], pricing: Pricing) -> [Change] {
   if all.size == 0 { return [] }
   need = all[all.size - 1]
-  before = changes_for(all[..all.size - 1])
-  if need.fact.truth == need.wanted { return before }
+  before = changes_for(all[..all.size - 1], pricing)
+  if not takes_a_change(need, pricing) { return before }
   before + [Change { name: need.fact.name, to: need.wanted, cost: need.fact.cost else 0 }]
 }
 
-proof fn changes_join(a: [Need], b: [Need]) {
-  claim changes_for(a + b) == changes_for(a) + changes_for(b)
+proof fn changes_join(a: [Need], b: [Need], pricing: Pricing) {
+  claim changes_for(a + b, pricing) == changes_for(a, pricing) + changes_for(b, pricing)
 
-  if b.size > 0 { changes_join(a, b[..b.size - 1]) }
+  if b.size > 0 { changes_join(a, b[..b.size - 1], pricing) }
 }
 
-proof fn changes_match_needs(all: [Need]) {
-  claim changes_for(all).sum(change => change.cost) == total_cost(all, :per_change)
-  claim changes_for(all).size == total_changes(all)
-  claim every change in changes_for(all) {
+proof fn changes_match_needs(all: [Need], pricing: Pricing) {
+  require pricing is not :per_fact
+  claim changes_for(all, pricing).sum(change => change.cost) == total_cost(all, pricing)
+  claim changes_for(all, pricing).size == total_changes(all, pricing)
+  claim every change in changes_for(all, pricing) {
     any need in all {
       need.fact.name == change.name
         and need.wanted == change.to
-        and need.fact.truth != need.wanted
+        and takes_a_change(need, pricing)
         and (need.fact.cost else 0) == change.cost
     }
   }
 
   claim every need in all {
-    need.fact.truth == need.wanted or changes_for(all).any(change => change.name == need.fact.name)
+    not takes_a_change(need, pricing)
+      or changes_for(all, pricing).any(change => change.name == need.fact.name)
   }
 
-  if all.size > 0 { changes_match_needs(all[..all.size - 1]) }
+  if all.size > 0 { changes_match_needs(all[..all.size - 1], pricing) }
 }
 
 spec fn alter_their_facts(changes: [Change], rule: Rule) -> Bool {
@@ -45,14 +47,14 @@ proof fn pruning_is_a_plan(pruning: Pruning, rule: Rule, outcome: Bool) {
   require names_differ(facts_in(rule)), is_sound(pruning, rule, outcome, :per_change)
 
   spec kept = needs(pruning.rule, outcome)
-  spec changes = changes_for(kept)
+  spec changes = changes_for(kept, :per_change)
   claim is_a_way_to(outcome, changes, rule)
   claim changes.sum(change => change.cost) == pruning.price.cost
   claim changes.size == pruning.price.changes
   claim alter_their_facts(changes, rule)
 
   needs_are_of_facts(rule, outcome)
-  changes_match_needs(kept)
+  changes_match_needs(kept, :per_change)
 
   // No condition is used twice, so no fact is needed both ways.
   prove every a in needs(rule, outcome) {

@@ -46,27 +46,45 @@ spec fn meets(world: World, all: [Need]) -> Bool {
   every need in all { world.true_names.has(need.fact.name) == need.wanted }
 }
 
+spec fn takes_an_answer(fact: Fact, pricing: Pricing) -> Bool {
+  pricing is :hopeful and fact.truth is none and fact.cost != 0
+}
+
+spec fn takes_a_change(need: Need, pricing: Pricing) -> Bool {
+  need.fact.truth != need.wanted and not takes_an_answer(need.fact, pricing)
+}
+
 spec fn can_rely_on(fact: Fact, wanted: Bool, pricing: Pricing) -> Bool {
-  fact.truth == wanted or (pricing is :per_change and fact.cost is not none)
+  fact.truth == wanted
+    or takes_an_answer(fact, pricing)
+    or (pricing is not :per_fact and fact.cost is not none)
 }
 
 spec fn cost_of(fact: Fact, wanted: Bool, pricing: Pricing) -> Int {
   claim result >= 0
 
-  if pricing is :per_fact { 1 } else if fact.truth == wanted { 0 } else { fact.cost else 0 }
+  if pricing is :per_fact { return 1 }
+  if fact.truth == wanted or takes_an_answer(fact, pricing) { 0 } else { fact.cost else 0 }
 }
 
 spec fn total_cost(all: [Need], pricing: Pricing) -> Int {
   all.sum(need => cost_of(need.fact, need.wanted, pricing))
 }
 
-spec fn total_changes(all: [Need]) -> Int { all.count(need => need.fact.truth != need.wanted) }
+spec fn total_answers(all: [Need], pricing: Pricing) -> Int {
+  all.count(need => takes_an_answer(need.fact, pricing))
+}
+
+spec fn total_changes(all: [Need], pricing: Pricing) -> Int {
+  all.count(need => takes_a_change(need, pricing))
+}
 
 spec fn is_sound(pruning: Pruning, rule: Rule, outcome: Bool, pricing: Pricing) -> Bool {
   opaque
   kept = needs(pruning.rule, outcome)
   pruning.price.cost == total_cost(kept, pricing)
-    and pruning.price.changes == total_changes(kept)
+    and pruning.price.answers == total_answers(kept, pricing)
+    and pruning.price.changes == total_changes(kept, pricing)
     and (every need in kept {
       needs(rule, outcome).has(need) and can_rely_on(need.fact, need.wanted, pricing)
     })
@@ -143,6 +161,17 @@ spec fn kept_cost(options: [Pruning?], is_kept: [Bool]) -> Int {
   }
 }
 
+spec fn kept_answers(options: [Pruning?], is_kept: [Bool]) -> Int {
+  if options.size == 0 { return 0 }
+  last = options.size - 1
+  before = kept_answers(options[..last], is_kept)
+  if is_kept.get(last) == true and options[last] is some(pruning) {
+    before + pruning.price.answers
+  } else {
+    before
+  }
+}
+
 spec fn kept_changes(options: [Pruning?], is_kept: [Bool]) -> Int {
   if options.size == 0 { return 0 }
   last = options.size - 1
@@ -180,7 +209,8 @@ proof fn kept_needs(
   spec kept = kept_rules(options, is_kept).flat_map(part => needs(part, outcome))
   claim kept_rules(options, is_kept).size == is_kept[..parts.size].count(pick => pick)
   claim kept_cost(options, is_kept) == total_cost(kept, pricing)
-  claim kept_changes(options, is_kept) == total_changes(kept)
+  claim kept_answers(options, is_kept) == total_answers(kept, pricing)
+  claim kept_changes(options, is_kept) == total_changes(kept, pricing)
   claim every need in kept {
     parts.flat_map(part => needs(part, outcome)).has(need)
       and can_rely_on(need.fact, need.wanted, pricing)
@@ -239,6 +269,7 @@ proof fn group_is_sound(
     and after == quorum.after_pruning(outcome)
     and kept == kept_rules(options, is_kept)
   require pruning.price.cost == kept_cost(options, is_kept)
+  require pruning.price.answers == kept_answers(options, is_kept)
   require pruning.price.changes == kept_changes(options, is_kept)
   claim is_sound(pruning, :group(quorum, parts), outcome, pricing)
 

@@ -41,16 +41,19 @@ proof fn changes_cover_bill(all: [Need], world: World, changes: [Change]) {
 
   claim bill(all, world, :per_change)
     <= changes.sum(change => if is_to_one_of(all, change) { change.cost } else { 0 })
-  claim changes_due(all, world) <= changes.count(change => is_to_one_of(all, change))
+  claim changes_due(all, world, :per_change) <= changes.count(change => is_to_one_of(all, change))
 
   if all.size > 0 { changes_cover_bill(all[..all.size - 1], world, changes) }
+}
+
+spec fn tally_of(answers: [Answer], changes: [Change]) -> Tally {
+  Tally { cost: changes.sum(change => change.cost), answers: answers.size, changes: changes.size }
 }
 
 proof fn way_is_no_cheaper(changes: [Change], price: Price?, rule: Rule, outcome: Bool) {
   require names_differ(facts_in(rule)), is_cheapest(price, rule, outcome, :per_change)
   require is_a_way_to(outcome, changes, rule)
-  claim price is some(found)
-    and is_at_most(found.cost, found.changes, changes.sum(change => change.cost), changes.size)
+  claim price is some(found) and is_at_most(as_tally(found), tally_of([], changes))
 
   spec all = needs(rule, outcome)
   spec secured = all.filter(need => truth_after(need.fact, changes) == need.wanted)
@@ -76,6 +79,7 @@ proof fn way_is_no_cheaper(changes: [Change], price: Price?, rule: Rule, outcome
 
 proof fn no_way_is_cheaper(price: Price?, rule: Rule, outcome: Bool) {
   require names_differ(facts_in(rule)), is_cheapest(price, rule, outcome, :per_change)
+  require (price?.answers else 0) == 0
   claim if price is some(found) {
     none_is_cheaper(found.cost, outcome, rule)
       and none_has_fewer_changes(found.changes, found.cost, outcome, rule)
@@ -85,8 +89,7 @@ proof fn no_way_is_cheaper(price: Price?, rule: Rule, outcome: Bool) {
 
   prove every changes: List<Change> {
     if is_a_way_to(outcome, changes, rule) {
-      price is some(found)
-        and is_at_most(found.cost, found.changes, changes.sum(change => change.cost), changes.size)
+      price is some(found) and is_at_most(as_tally(found), tally_of([], changes))
     }
   } by {
     way_is_no_cheaper(changes, price, rule, outcome)
