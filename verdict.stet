@@ -4,7 +4,7 @@
 pub module
 
 part rules, meaning, search, questions, outline
-part proofs/verdicts, proofs/questions, proofs/answers, proofs/hopes
+part proofs/verdicts, proofs/questions, proofs/answers, proofs/reversals
 part proofs/reasons, proofs/shapes, proofs/plans, proofs/costs, proofs/rivals, proofs/order
 
 // A rule that has been checked to use each condition once. Every answer relies on that, because it
