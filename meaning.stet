@@ -220,6 +220,43 @@ pub spec fn is_out_of_reach(outcome: Bool, rule: Rule) -> Bool {
   every changes: List<Change> { not is_a_way_to(outcome, changes, rule) }
 }
 
+// The fact, once the answers have come in.
+pub spec fn as_answered(fact: Fact, answers: [Answer]) -> Fact {
+  at = answers.find_where(answer => answer.name == fact.name) else return fact
+  Fact { ..fact, truth: answers[at].truth }
+}
+
+// Whether the outcome is sure if the answers come true and the changes are then made.
+pub spec fn is_sure_after(answers: [Answer], changes: [Change], rule: Rule, outcome: Bool) -> Bool {
+  forces(facts_in(rule).map(fact => as_answered(fact, answers)), changes, rule, outcome)
+}
+
+pub spec fn are_about_unknowns(answers: [Answer], facts: [Fact]) -> Bool {
+  every answer in answers {
+    any fact in facts { fact.name == answer.name and fact.truth is none }
+  }
+}
+
+// Whether some unknown facts could turn out as the answers say, and the changes would then be a way
+// to the outcome.
+pub spec fn could_lead_to(outcome: Bool, answers: [Answer], changes: [Change], rule: Rule) -> Bool {
+  are_about_unknowns(answers, facts_in(rule))
+    and are_allowed(changes, facts_in(rule))
+    and is_sure_after(answers, changes, rule, outcome)
+}
+
+// Whether a hope would bring the outcome about, and its total is what its changes cost.
+pub spec fn could_work(hope: Hope, outcome: Bool, rule: Rule) -> Bool {
+  could_lead_to(outcome, hope.answers, hope.changes, rule)
+    and hope.total_cost == hope.changes.sum(change => change.cost)
+}
+
+pub spec fn share_no_fact(answers: [Answer], changes: [Change]) -> Bool {
+  every answer in answers {
+    every change in changes { answer.name != change.name }
+  }
+}
+
 pub spec fn fixed_facts_in(rule: Rule) -> [Fact] {
   facts_in(rule).filter(fact => fact.cost is none)
 }

@@ -184,11 +184,18 @@ fn add_changes(pruned: Rule, outcome: Bool, pricing: Pricing, edit changes: List
 
 // Adds the answers that a hopeful pruning counts on.
 fn add_answers(pruned: Rule, outcome: Bool, edit answers: List<Answer>) {
+  claim answers == old answers + answers_for(needs(pruned, outcome))
+
   match pruned {
     :fact(fact) => if Pricing.hopeful.asks_about(fact) {
       answers.push(Answer { name: fact.name, truth: outcome })
     }
     :negated(inner) => add_answers(inner, not outcome, edit answers)
-    :group(_, parts) => for part in parts { add_answers(part, outcome, edit answers) }
+    :group(_, parts) => for at, part in parts {
+      invariant answers
+        == old answers + answers_for(parts[..at].flat_map(done => needs(done, outcome)))
+
+      add_answers(part, outcome, edit answers)
+    }
   }
 }

@@ -6,6 +6,7 @@ pub module
 part rules, meaning, search, questions, outline
 part proofs/verdicts, proofs/questions, proofs/answers, proofs/reversals
 part proofs/reasons, proofs/shapes, proofs/plans, proofs/costs, proofs/rivals, proofs/order
+part proofs/hopes
 
 // A rule that has been checked to use each condition once. Every answer relies on that, because it
 // lets each part of a group be worked out without looking at the others.
@@ -128,10 +129,23 @@ pub data Hope { answers: List<Answer>, changes: List<Change>, total_cost: i128 }
 // Returns none if no answers could beat the cheapest sure plan, or the outcome is ruled out. Ask a
 // hope's questions, `set` the answers and call this again, before you quote a plan's price.
 pub fn Assessment.hope_of(self, outcome: Bool) -> Hope? {
+  claim if result is some(hope) {
+    could_work(hope, outcome, @rule) and not hope.answers.is_empty()
+  }
+
+  claim if result is some(hope) {
+    share_no_fact(hope.answers, hope.changes)
+      and are_listed_in_order(hope.answers.map(answer => answer.name), facts_in(@rule))
+      and are_listed_in_order(hope.changes.map(change => change.name), facts_in(@rule))
+  }
+
   pruning = try prune(@rule, outcome, :hopeful)
+  proof pruning_is_a_hope(pruning, @rule, outcome)
   var answers = List<Answer>(), changes = List<Change>()
   add_answers(pruning.rule, outcome, edit answers)
   add_changes(pruning.rule, outcome, :hopeful, edit changes)
+  proof answers_are_in_order(pruning.rule, @rule, outcome)
+  proof changes_are_in_order(pruning.rule, @rule, outcome, :hopeful)
 
   // A sure plan is a hope with no answers, so it wins unless some hope costs strictly less.
   if answers.is_empty() { return none }

@@ -86,6 +86,15 @@ proof fn changes_are_in_order(pruned: Rule, rule: Rule, outcome: Bool, pricing: 
   kept_names_are_in_order(pruned, rule, outcome, need => takes_a_change(need, pricing))
 }
 
+proof fn answers_are_in_order(pruned: Rule, rule: Rule, outcome: Bool) {
+  require names_differ(facts_in(rule)), is_pruned_from(pruned, rule, outcome)
+
+  spec answers = answers_for(needs(pruned, outcome))
+  claim are_listed_in_order(answers.map(answer => answer.name), facts_in(rule))
+
+  kept_names_are_in_order(pruned, rule, outcome, need => takes_an_answer(need.fact, :hopeful))
+}
+
 proof fn open_names_are_in_order(rule: Rule) {
   require names_differ(facts_in(rule))
   claim are_listed_in_order(open_names(rule), facts_in(rule))

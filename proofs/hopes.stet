@@ -1,0 +1,42 @@
+// Why the answers and changes that a hopeful pruning calls for force its outcome.
+
+part of verdict
+
+spec fn answers_for(all: [Need]) -> [Answer] {
+  all
+    .filter(need => takes_an_answer(need.fact, :hopeful))
+    .map(need => Answer { name: need.fact.name, truth: need.wanted })
+}
+
+proof fn pruning_is_a_hope(pruning: Pruning, rule: Rule, outcome: Bool) {
+  require names_differ(facts_in(rule)), is_sound(pruning, rule, outcome, :hopeful)
+
+  spec kept = needs(pruning.rule, outcome)
+  spec answers = answers_for(kept)
+  spec changes = changes_for(kept, :hopeful)
+  claim could_lead_to(outcome, answers, changes, rule)
+  claim tally_of(answers, changes) == as_tally(pruning.price)
+  claim share_no_fact(answers, changes)
+  claim alter_their_facts(changes, rule)
+
+  needs_are_of_facts(rule, outcome)
+  changes_match_needs(kept, :hopeful)
+
+  // No condition is used twice, so no fact is needed both ways, or both asked about and changed.
+  prove every a in needs(rule, outcome) {
+    every b in needs(rule, outcome) {
+      if a.fact.name == b.fact.name { a == b }
+    }
+  }
+
+  // So each fact that's kept ends up just as it's needed.
+  prove every need in kept {
+    truth_after(as_answered(need.fact, answers), changes) == need.wanted
+  }
+
+  prove every world: World {
+    if is_possible(world, facts_in(rule).map(fact => as_answered(fact, answers)), changes) {
+      meets(world, kept)
+    }
+  }
+}
