@@ -257,6 +257,45 @@ pub spec fn share_no_fact(answers: [Answer], changes: [Change]) -> Bool {
   }
 }
 
+// Whether a hope costs less than these answers and changes, or the same with fewer answers, or ties
+// on both and has no more changes.
+pub spec fn is_no_worse(hope: Hope, answers: [Answer], changes: [Change]) -> Bool {
+  total = changes.sum(change => change.cost)
+  if hope.total_cost != total { return hope.total_cost < total }
+  if hope.answers.size != answers.size { return hope.answers.size < answers.size }
+  hope.changes.size <= changes.size
+}
+
+pub spec fn none_is_better(hope: Hope, outcome: Bool, rule: Rule) -> Bool {
+  every answers: List<Answer> {
+    every changes: List<Change> {
+      if could_lead_to(outcome, answers, changes, rule) { is_no_worse(hope, answers, changes) }
+    }
+  }
+}
+
+// Whether every way that's sure to give the outcome costs more than `total`.
+pub spec fn beats_every_way(total: Int, outcome: Bool, rule: Rule) -> Bool {
+  every changes: List<Change> {
+    if is_a_way_to(outcome, changes, rule) { total < changes.sum(change => change.cost) }
+  }
+}
+
+// Whether, however the unknowns turned out, any way to the outcome that they opened would cost at
+// least as much as one that's sure already.
+pub spec fn asking_saves_nothing(outcome: Bool, rule: Rule) -> Bool {
+  every answers: List<Answer> {
+    every changes: List<Change> {
+      if could_lead_to(outcome, answers, changes, rule) {
+        any sure: List<Change> {
+          is_a_way_to(outcome, sure, rule)
+            and sure.sum(change => change.cost) <= changes.sum(change => change.cost)
+        }
+      }
+    }
+  }
+}
+
 pub spec fn fixed_facts_in(rule: Rule) -> [Fact] {
   facts_in(rule).filter(fact => fact.cost is none)
 }

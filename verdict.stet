@@ -139,13 +139,24 @@ pub fn Assessment.hope_of(self, outcome: Bool) -> Hope? {
       and are_listed_in_order(hope.changes.map(change => change.name), facts_in(@rule))
   }
 
-  pruning = try prune(@rule, outcome, :hopeful)
+  // Nobody is sent to pay while an answer could lower the price, or is asked when none could.
+  claim if result is some(hope) {
+    none_is_better(hope, outcome, @rule) and beats_every_way(hope.total_cost, outcome, @rule)
+  } else {
+    asking_saves_nothing(outcome, @rule)
+  }
+
+  found = prune(@rule, outcome, :hopeful)
+  proof no_hope_is_better(found?.price, @rule, outcome)
+  pruning = try found
   proof pruning_is_a_hope(pruning, @rule, outcome)
   var answers = List<Answer>(), changes = List<Change>()
   add_answers(pruning.rule, outcome, edit answers)
   add_changes(pruning.rule, outcome, :hopeful, edit changes)
   proof answers_are_in_order(pruning.rule, @rule, outcome)
   proof changes_are_in_order(pruning.rule, @rule, outcome, :hopeful)
+
+  proof ways_need_no_answers(@rule, outcome)
 
   // A sure plan is a hope with no answers, so it wins unless some hope costs strictly less.
   if answers.is_empty() { return none }

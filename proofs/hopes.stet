@@ -40,3 +40,11 @@ proof fn pruning_is_a_hope(pruning: Pruning, rule: Rule, outcome: Bool) {
     }
   }
 }
+
+proof fn ways_need_no_answers(rule: Rule, outcome: Bool) {
+  claim every changes: List<Change> {
+    is_a_way_to(outcome, changes, rule) == could_lead_to(outcome, [], changes, rule)
+  }
+
+  prove facts_in(rule).map(fact => as_answered(fact, [])) == facts_in(rule)
+}

@@ -138,3 +138,104 @@ proof fn no_reason_is_shorter(pruning: Pruning, rule: Rule, outcome: Bool) {
     facts_are_no_fewer(facts, pruning.price, rule, outcome)
   }
 }
+
+spec fn is_about_one_of(all: [Need], answer: Answer) -> Bool {
+  any need in all { need.fact.name == answer.name }
+}
+
+// Whether a need holds already, or one of these answers or changes is for it.
+spec fn is_covered(need: Need, answers: [Answer], changes: [Change]) -> Bool {
+  need.fact.truth == need.wanted
+    or (need.fact.truth is none and answers.any(answer => answer.name == need.fact.name))
+    or changes.any(change => change.name == need.fact.name and change.cost == need.fact.cost)
+}
+
+// The tally of just those answers and changes that are for these needs.
+spec fn spent_on(all: [Need], answers: [Answer], changes: [Change]) -> Tally {
+  Tally {
+    cost: changes.sum(change => if is_to_one_of(all, change) { change.cost } else { 0 }),
+    answers: answers.count(answer => is_about_one_of(all, answer)),
+    changes: changes.count(change => is_to_one_of(all, change)),
+  }
+}
+
+spec fn sum_of(a: Tally, b: Tally) -> Tally {
+  Tally { cost: a.cost + b.cost, answers: a.answers + b.answers, changes: a.changes + b.changes }
+}
+
+proof fn hope_covers_bill(all: [Need], world: World, answers: [Answer], changes: [Change]) {
+  require names_differ(all.map(need => need.fact))
+  require every need in all {
+    if holds(need, world) { is_covered(need, answers, changes) }
+  }
+
+  claim is_at_most(all_due(all, world, :hopeful), spent_on(all, answers, changes))
+
+  if all.size == 0 { return }
+  spec earlier = all[..all.size - 1]
+  spec last = all[all.size - 1]
+  hope_covers_bill(earlier, world, answers, changes)
+  spending_adds_up(all, answers, changes)
+  prove all_due(all, world, :hopeful)
+    == sum_of(all_due(earlier, world, :hopeful), all_due([last], world, :hopeful))
+  need_is_paid_for(last, world, answers, changes)
+}
+
+// A rival may pay for a fact that the search asks about, or ask about one that it changes for free.
+// Either swap only makes the rival worse.
+proof fn need_is_paid_for(need: Need, world: World, answers: [Answer], changes: [Change]) {
+  require if holds(need, world) { is_covered(need, answers, changes) }
+  claim is_at_most(all_due([need], world, :hopeful), spent_on([need], answers, changes))
+}
+
+// No two facts share a name, so no answer or change is counted twice.
+proof fn spending_adds_up(all: [Need], answers: [Answer], changes: [Change]) {
+  require names_differ(all.map(need => need.fact)), all.size > 0
+
+  spec last = all.size - 1
+  claim spent_on(all, answers, changes)
+    == sum_of(spent_on(all[..last], answers, changes), spent_on([all[last]], answers, changes))
+}
+
+proof fn hope_is_no_better(
+  answers: [Answer],
+  changes: [Change],
+  price: Price?,
+  rule: Rule,
+  outcome: Bool,
+) {
+  require names_differ(facts_in(rule)), is_cheapest(price, rule, outcome, :hopeful)
+  require could_lead_to(outcome, answers, changes, rule)
+  claim price is some(found) and is_at_most(as_tally(found), tally_of(answers, changes))
+
+  spec all = needs(rule, outcome)
+  spec secured =
+    all.filter(need => truth_after(as_answered(need.fact, answers), changes) == need.wanted)
+  spec world = worst_world(all, secured)
+  needs_are_of_facts(rule, outcome)
+  only_secured_needs_hold(rule, outcome, secured)
+  prove every need in all {
+    holds(need, world) == (truth_after(as_answered(need.fact, answers), changes) == need.wanted)
+  }
+
+  prove is_possible(world, facts_in(rule).map(fact => as_answered(fact, answers)), changes)
+  prove every need in all {
+    if holds(need, world) { is_covered(need, answers, changes) }
+  }
+
+  prove is_rival(world, rule, outcome, :hopeful)
+  hope_covers_bill(all, world, answers, changes)
+}
+
+proof fn no_hope_is_better(price: Price?, rule: Rule, outcome: Bool) {
+  require names_differ(facts_in(rule)), is_cheapest(price, rule, outcome, :hopeful)
+  claim every answers: List<Answer> {
+    every changes: List<Change> {
+      if could_lead_to(outcome, answers, changes, rule) {
+        price is some(found) and is_at_most(as_tally(found), tally_of(answers, changes))
+      }
+    }
+  } by {
+    hope_is_no_better(answers, changes, price, rule, outcome)
+  }
+}
