@@ -274,6 +274,18 @@ pub spec fn none_is_better(hope: Hope, outcome: Bool, rule: Rule) -> Bool {
   }
 }
 
+// Whether each change alters its fact, and the outcome wouldn't be sure without any one answer or
+// change.
+pub spec fn has_nothing_to_spare(hope: Hope, outcome: Bool, rule: Rule) -> Bool {
+  (every at in 0..hope.answers.size {
+    not is_sure_after(hope.answers.without(at), hope.changes, rule, outcome)
+  })
+    and every at, change in hope.changes {
+      facts_in(rule).any(fact => fact.name == change.name and fact.truth != change.to)
+        and not is_sure_after(hope.answers, hope.changes.without(at), rule, outcome)
+    }
+}
+
 // Whether every way that's sure to give the outcome costs more than `total`.
 pub spec fn beats_every_way(total: Int, outcome: Bool, rule: Rule) -> Bool {
   every changes: List<Change> {

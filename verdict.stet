@@ -146,6 +146,8 @@ pub fn Assessment.hope_of(self, outcome: Bool) -> Hope? {
     asking_saves_nothing(outcome, @rule)
   }
 
+  claim if result is some(hope) { has_nothing_to_spare(hope, outcome, @rule) }
+
   found = prune(@rule, outcome, :hopeful)
   proof no_hope_is_better(found?.price, @rule, outcome)
   pruning = try found
@@ -160,7 +162,10 @@ pub fn Assessment.hope_of(self, outcome: Bool) -> Hope? {
 
   // A sure plan is a hope with no answers, so it wins unless some hope costs strictly less.
   if answers.is_empty() { return none }
-  Hope { answers, changes, total_cost: pruning.price.cost }
+
+  hope = Hope { answers, changes, total_cost: pruning.price.cost }
+  proof best_hope_has_nothing_to_spare(hope, outcome, @rule)
+  hope
 }
 
 // `depends_on` means that whether it can be done turns on the named facts, which are fixed and
