@@ -46,8 +46,6 @@ proof fn ways_need_no_answers(rule: Rule, outcome: Bool) {
   claim every changes: List<Change> {
     is_a_way_to(outcome, changes, rule) == could_lead_to(outcome, [], changes, rule)
   }
-
-  prove facts_in(rule).map(fact => as_answered(fact, [])) == facts_in(rule)
 }
 
 // If an answer or a change could be left out, the rest would be a better hope.
@@ -55,19 +53,4 @@ proof fn best_hope_has_nothing_to_spare(hope: Hope, outcome: Bool, rule: Rule) {
   require could_work(hope, outcome, rule), none_is_better(hope, outcome, rule)
   require alter_their_facts(hope.changes, rule)
   claim has_nothing_to_spare(hope, outcome, rule)
-
-  prove every at in 0..hope.answers.size {
-    not is_sure_after(hope.answers.without(at), hope.changes, rule, outcome)
-  } by {
-    prove are_about_unknowns(hope.answers.without(at), facts_in(rule))
-    prove not could_lead_to(outcome, hope.answers.without(at), hope.changes, rule)
-  }
-
-  prove every at in 0..hope.changes.size {
-    not is_sure_after(hope.answers, hope.changes.without(at), rule, outcome)
-  } by {
-    sum_without(hope.changes, at, change => change.cost)
-    prove are_allowed(hope.changes.without(at), facts_in(rule))
-    prove not could_lead_to(outcome, hope.answers, hope.changes.without(at), rule)
-  }
 }

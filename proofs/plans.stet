@@ -79,9 +79,5 @@ proof fn fewest_changes_are_all_needed(changes: List<Change>, outcome: Bool, rul
   // What's left is still allowed, so it can only fail by not forcing the outcome.
   prove every at in 0..changes.size {
     not forces(facts_in(rule), changes.without(at), rule, outcome)
-  } by {
-    sum_without(changes, at, change => change.cost)
-    prove are_allowed(changes.without(at), facts_in(rule))
-    prove not is_a_way_to(outcome, changes.without(at), rule)
   }
 }

@@ -176,8 +176,6 @@ proof fn hope_covers_bill(all: [Need], world: World, answers: [Answer], changes:
   spec last = all[all.size - 1]
   hope_covers_bill(earlier, world, answers, changes)
   spending_adds_up(all, answers, changes)
-  prove all_due(all, world, :hopeful)
-    == sum_of(all_due(earlier, world, :hopeful), all_due([last], world, :hopeful))
   need_is_paid_for(last, world, answers, changes)
 }
 
