@@ -3,39 +3,54 @@
 A Stet package for telling someone why they do or don't qualify. Give it a rule made of all, any,
 not and at-least groups, with each condition marked true, false or unknown. It gives you the verdict,
 the facts that settled it, the cheapest changes that would reverse it, and the questions that are
-still worth asking.
+still worth asking, including those that could lower the price.
 
 Add it to your program with `stet add PATH/TO/THIS/FOLDER local/verdict`.
 
 ```stet
 import local/verdict { Assessment, all_of, any_of, fact, negated, unknown }
 
+// Stands in for asking the applicant.
+fn ask(question: Str) -> Bool {
+  Console.print("Ask: {question}")
+  question == "is a citizen"
+}
+
 fn main() {
   rule = all_of([
     negated(fact("owns a second home", false)),  // With no cost, a fact is fixed.
-    any_of([fact("has a lease", false, cost: 400), fact("has a reference", unknown, cost: 60)]),
+    any_of([
+      fact("has a bond", unknown, cost: 9000),
+      all_of([fact("is a citizen", unknown), fact("has filed a form", false, cost: 1)]),
+    ]),
   ])
 
   var assessment = Assessment(rule)
-  for question in assessment.questions() { Console.print("Ask: {question}") }
-  assessment.set("has a reference", false)
-
+  for question in assessment.questions() { assessment.set(question, ask(question)) }
   if assessment.reason() is some(reason) { Console.print("{reason}") }
-  if assessment.reversal() is :possible(plan) {
+
+  // Before you quote a price, ask about whatever could lower it.
+  while assessment.hope_of(true) is some(hope) {
+    for answer in hope.answers { assessment.set(answer.name, ask(answer.name)) }
+  }
+
+  if assessment.cheapest_way_to(true) is some(plan) {
     for change in plan.changes { Console.print("Change: {change.name}, for {change.cost}") }
   }
 }
 ```
 That prints:
 ```
-Ask: has a reference
+Ask: has a bond
 all of these: no
   any of these: no
-    has a lease: no
-    has a reference: no
-Change: has a reference, for 60
+    has a bond: no
+    all of these: no
+      has filed a form: no
+Ask: is a citizen
+Change: has filed a form, for 1
 ```
-demo/main.stet is a longer example.
+demo/main.stet is a longer example, which says something for each kind of reversal.
 
 ## The calls
 Build a `Rule` from `fact(name, truth, cost)`, `negated(rule)`, `all_of(parts)`, `any_of(parts)` and
@@ -50,14 +65,22 @@ can `match` on it to show it your own way.
 | `reason()` | The rule pruned to the fewest facts that force the verdict, or none if the verdict is unknown. `facts()` lists them. |
 | `reversal()` | `:possible(plan)`, `:depends_on(names)` if some fixed facts have to be known first, `:impossible` if the fixed facts rule it out, or `:undecided` if the verdict is unknown. A plan has `changes` and a `total_cost`. |
 | `cheapest_way_to(outcome)` | The cheapest plan that's sure to make the verdict `outcome`, whatever it is now, or none if no plan is sure to. There may be one once more is known. |
+| `hope_of(outcome)` | The cheapest way to make the verdict `outcome`, whatever it is now, if the unknowns turn out well. A hope has the `answers` that it counts on, each a `name` and a `truth`, the `changes` that would still be needed, and their `total_cost`. It's none if no hope costs less than the cheapest sure plan, or the outcome is ruled out. |
 | `questions()` | The names of the unknown facts that could still change the verdict. |
 | `set(name, truth)` | Nothing. It records an answer or a change, even to a fixed fact, and fails with `NoSuchFact` for a name that isn't there. |
 
 - A plan may pay to settle an unknown fact that isn't fixed. It never counts on one turning out well.
-- If `reversal()` gives `:depends_on(names)`, ask about those, `set` the answers and call it again.
+- **Ask a hope's questions before you quote a price.** `set` the answers and call `hope_of` again,
+  until it returns none, since a hope needn't name every unknown that could lower the price. If
+  someone can't answer, stop there, or you'd get the same hope again. Any sure plan still stands.
+- **Say something for each kind of reversal,** with a `match`. Having no plan needn't mean that it
+  can't be done. If it's `:depends_on(names)`, ask about those, `set` the answers and call it again.
   `questions()` won't list them, since they can't change the verdict as it stands.
-- Of equally cheap plans, the one with the fewest changes wins. Other ties go to a group's earlier
-  parts. Facts, changes and questions are listed in the rule's order.
+- Of equally cheap plans, the one with the fewest changes wins. Of equally cheap hopes, it's the one
+  with the fewest answers, and then the fewest changes. Other ties go to a group's earlier parts.
+  Facts, changes, answers and questions are listed in the rule's order.
+- Names are compared exactly, so spell each condition one way. Two spellings that look alike, as when
+  an é is one character or two, are two facts, and a plan could ask for one true and the other false.
 - A failed "at least 3 of 5" is pruned to "at least 1 of" three parts that failed, since it needed
   one of those.
 - An empty `all_of` and `at_least(0, …)` are met. An empty `any_of`, and a count that's more than the
@@ -89,7 +112,17 @@ These hold for every call that returns, on a rule of any size. meaning.stet defi
     the rule's order, with no fact listed twice.
   - No changes that are sure to bring that outcome about cost less, or cost the same and are fewer.
     If no plan is returned, no changes are sure to. Learning an unknown may reveal a cheaper plan.
-- **A reversal** is that plan for the opposite verdict, if there is one.
+- **Hopes.** If a hope's answers come true and its changes are made, they bring its outcome about,
+  however the remaining unknowns turn out.
+  - It has at least one answer, and each is about an unknown fact that it doesn't also change. No
+    change is to a fixed fact, each is listed at its fact's cost, and the total is their sum.
+  - Each change alters its fact, and without any one answer or change the outcome wouldn't be sure.
+    Both lists are in the rule's order, with no fact listed twice.
+  - It costs less than any sure plan. No other hope costs less, or costs the same and has fewer
+    answers, or ties on both and has fewer changes.
+  - If no hope is returned, no way that the unknowns could turn out would give a cheaper plan, or a
+    plan where there's none.
+- **A reversal** is the cheapest sure plan for the opposite verdict, if there is one.
   - It's `:impossible` exactly when the known fixed facts force the verdict by themselves.
   - Otherwise `:depends_on` names exactly the unknown fixed facts that could decide whether it can
     be done. There's at least one, and they're listed once each, in the rule's order.
@@ -106,6 +139,7 @@ These hold for every call that returns, on a rule of any size. meaning.stet defi
 ## What's only tested
 - That other ties go to a group's earlier parts. Random rules of up to 80 facts are compared with a
   plain version of the search.
+- That asking until there's no hope comes to an end, at the price that knowing every fact would give.
 - That an outline keeps every visible character of any other name, and shows none of its controls.
 - That a fact which is given no cost is fixed, and the wording of the two failures.
 - That calls return, and how fast. test/large.stet runs a rule with a million facts, and one with

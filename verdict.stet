@@ -89,7 +89,7 @@ pub data Plan { changes: List<Change>, total_cost: i128 }
 
 // Returns the cheapest changes that would make the verdict `outcome`, however the facts that are
 // still unknown turn out. Returns none if no changes are sure to, though some might once more is
-// known.
+// known. Before you quote its price, see whether `hope_of` has questions that could lower it.
 pub fn Assessment.cheapest_way_to(self, outcome: Bool) -> Plan? {
   claim if result is some(plan) {
     works(plan, outcome, @rule) and none_is_cheaper(plan.total_cost, outcome, @rule)
@@ -172,7 +172,8 @@ pub fn Assessment.hope_of(self, outcome: Bool) -> Hope? {
 // still unknown. `undecided` means that the verdict is unknown, so there's nothing to reverse yet.
 pub type Reversal = possible(Plan) | depends_on(List<Text>) | impossible | undecided
 
-// Returns the cheapest changes that would turn a yes into a no, or a no into a yes.
+// Returns the cheapest changes that would turn a yes into a no, or a no into a yes. Before you
+// quote their price, see whether `hope_of` has questions that could lower it.
 pub fn Assessment.reversal(self) -> Reversal {
   claim match result {
     :possible(plan) => @verdict() is some(now)
