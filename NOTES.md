@@ -19,20 +19,26 @@ None.
 9. I'm never told to make a change that isn't needed or changes nothing, or to make one twice.
 10. My answer is recorded against the fact that I named and no other, or else refused with nothing
     changed.
-11. An outline never misstates a rule.
+11. An outline or a printed statement never misstates a rule.
 12. When I'm offered no hope, no way that the unknowns could turn out would give me a cheaper plan,
     or a plan where I have none.
 13. If a hope's answers come true and I make its changes, I get the outcome at the cost that I was
     quoted, and no fixed fact is changed.
 14. Every answer that a hope asks for is needed: its changes and its other answers wouldn't make the
     outcome sure.
+15. Nothing is kept from me. If every fact in my statement became what it needs to be, I'd have the
+    outcome, unless no facts at all could give it.
+16. The top of my statement agrees with my plan and my hope, and says "ruled out" only if the known
+    fixed facts rule the outcome out.
+17. My statement never shows me a price for something that couldn't help me to the outcome.
 
 ## Other rules
 - The cheapest way to the verdict that a rule already has is a plan with no changes.
 - A hope changes an unknown fact that costs nothing, and doesn't ask about it, since that takes
   fewer answers at the same cost.
 - The reason for a group that needs more parts than it has is "at least 1 of" no parts.
-- An outline shows each line break or other control in a name as a space, and drops any spaces at
-  the name's start. Every call still takes and returns the exact name.
+- An outline or a printed statement shows each line break or other control in a name as a space, and
+  drops any spaces at the name's start. Every call still takes and returns the exact name.
+- A statement counts a group's part as unknown if that part's verdict is, even if it's ruled out.
 - A rule that repeats a name can still be printed. Its outline treats each use as a separate fact,
   so "a or not a" shows as unknown if a is.
