@@ -3,7 +3,7 @@
 
 pub module
 
-part rules, meaning, search, questions, outline
+part rules, meaning, search, questions, statement, outline
 part proofs/verdicts, proofs/questions, proofs/answers, proofs/reversals
 part proofs/reasons, proofs/shapes, proofs/plans, proofs/costs, proofs/rivals, proofs/order
 part proofs/hopes
@@ -206,6 +206,11 @@ pub fn Assessment.reversal(self) -> Reversal {
   proof best_case_asks_what_is_left(names, at_best.rule, @rule, not outcome)
   if names.is_empty() { :impossible } else { :depends_on(names) }
 }
+
+// Returns all that stands in the way of `outcome`, where a reason gives just one ground. Returns
+// none if that's the verdict already. Before you show its prices, see whether `hope_of` has
+// questions that could lower them.
+pub fn Assessment.statement_for(self, outcome: Bool) -> Statement? { find_unmet(@rule, outcome) }
 
 // Returns the names of the unknown facts that could still change the verdict, in the rule's order.
 pub fn Assessment.questions(self) -> List<Text> {
