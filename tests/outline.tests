@@ -1,4 +1,4 @@
-import verdict { all_of, any_of, at_least, fact, negated, unknown }
+import verdict { Assessment, all_of, any_of, at_least, fact, negated, unknown }
 
 test "a rule prints as an outline, with a verdict on each line" {
   rule = all_of([
@@ -88,6 +88,13 @@ test "whatever its name, a fact is one line at its own depth" (picks: List<u8>, 
     and chars.first()?.is_space() != true
     and not chars.any(c => c.is_unsafe_to_print())
     and chars.filter(is_visible) == name.char_list().filter(is_visible)
+}
+
+test "a statement shows a name just as an outline does" (picks: List<u8>, rest: Text) {
+  lone = fact(picks.map(pick => awkward[pick % awkward.size]).join("") + rest, false, cost: 1)
+  expect Assessment(all_of([lone])).statement_for(true) is some(statement)
+    and "{lone}".strip_suffix(": no") is some(name)
+    and "{statement}" == "needs 1 of 1, has 0 (costs 1)\n  {name}: needs yes, is no (costs 1)"
 }
 
 fn is_visible(c: Char) -> Bool { not c.is_space() and not c.is_unsafe_to_print() }

@@ -54,3 +54,146 @@ test "a standing has no hope if asking would save nothing" {
   rule = any_of([by_form, fact("bond", false, cost: 100)])
   expect Assessment(rule).statement_for(true)?.standing == :costs(100)
 }
+
+fn printed(assessment: Assessment, outcome: Bool = true) -> Text {
+  statement = assessment.statement_for(outcome) else panic("there's no statement")
+  "{statement}"
+}
+
+test "a statement shows the fixed facts that bar the way, which the reason leaves out" {
+  assessment = Assessment(all_of([
+    fact("form signed", false, cost: 1),
+    fact("fee paid", false, cost: 50),
+    any_of([fact("citizen", false), fact("settled", false)]),
+    negated(fact("banned", false)),
+  ]))
+
+  expect assessment.reason() == all_of([fact("form signed", false, cost: 1)])
+  expect printed(assessment) == """
+    needs 4 of 4, has 1 (ruled out)
+      form signed: needs yes, is no (would not help)
+      fee paid: needs yes, is no (would not help)
+      needs 1 of 2, has 0 (ruled out)
+        citizen: needs yes, is no (ruled out)
+        settled: needs yes, is no (ruled out)
+    """
+}
+
+test "a statement says how many more parts are needed, and shrinks as they're met" {
+  var assessment = Assessment(at_least(3, [
+    fact("passport", false, cost: 90),
+    fact("bill", true),
+    fact("licence", false, cost: 40),
+    fact("payslip", false, cost: 5),
+    fact("lease", false, cost: 400),
+  ]))
+
+  expect printed(assessment) == """
+    needs 3 of 5, has 1 (costs 45)
+      passport: needs yes, is no (costs 90)
+      licence: needs yes, is no (costs 40)
+      payslip: needs yes, is no (costs 5)
+      lease: needs yes, is no (costs 400)
+    """
+
+  assessment.set("payslip", true)
+  expect printed(assessment) == """
+    needs 3 of 5, has 2 (costs 40)
+      passport: needs yes, is no (costs 90)
+      licence: needs yes, is no (costs 40)
+      lease: needs yes, is no (costs 400)
+    """
+
+  assessment.set("lease", true)
+  expect assessment.statement_for(true) is none
+}
+
+test "a negation has no entry, and turns around what's under it" {
+  unpaid =
+    all_of([fact("in debt", true, cost: 900), negated(fact("payment plan", false, cost: 10))])
+  expect printed(Assessment(negated(any_of([fact("convicted", false), unpaid])))) == """
+    needs 2 of 2, has 1 (costs 10)
+      needs 1 of 2, has 0 (costs 10)
+        in debt: needs no, is yes (costs 900)
+        payment plan: needs yes, is no (costs 10)
+    """
+}
+
+test "each entry has its own standing, unless one anywhere above it is ruled out" {
+  rule = any_of([
+    fact("bond", false, cost: 9000),
+    all_of([fact("citizen", unknown), fact("form", false, cost: 1)]),
+    all_of([fact("over 65", false), any_of([fact("pass", unknown, cost: 20)])]),
+  ])
+
+  expect printed(Assessment(rule)) == """
+    needs 1 of 3, has 0 (costs 9000, or 1 at best)
+      bond: needs yes, is no (costs 9000)
+      needs 2 of 2, has 0, 1 unknown (not sure, 1 at best)
+        citizen: needs yes, is unknown (not sure, 0 at best)
+        form: needs yes, is no (costs 1)
+      needs 2 of 2, has 0, 1 unknown (ruled out)
+        over 65: needs yes, is no (ruled out)
+        needs 1 of 1, has 0, 1 unknown (would not help)
+          pass: needs yes, is unknown (would not help)
+    """
+}
+
+test "a rule that's met has a statement for a no" {
+  assessment = Assessment(all_of([
+    fact("resident", true, cost: 500),
+    any_of([fact("employed", true), fact("student", true, cost: 70), fact("retired", false)]),
+  ]))
+
+  expect assessment.statement_for(true) is none
+  expect printed(assessment, false) == """
+    needs 1 of 2, has 0 (costs 500)
+      resident: needs no, is yes (costs 500)
+      needs 3 of 3, has 1 (ruled out)
+        employed: needs no, is yes (ruled out)
+        student: needs no, is yes (would not help)
+    """
+}
+
+test "an unknown verdict has a statement for each outcome" {
+  assessment = Assessment(negated(at_least(2, [
+    fact("late in May", true, cost: 30),
+    fact("late in June", unknown),
+    fact("late in July", false),
+    fact("late in August", unknown, cost: 70),
+  ])))
+
+  expect assessment.verdict() == unknown
+  expect printed(assessment, true) == """
+    needs 3 of 4, has 1, 2 unknown (costs 100, or 0 at best)
+      late in May: needs no, is yes (costs 30)
+      late in June: needs no, is unknown (not sure, 0 at best)
+      late in August: needs no, is unknown (costs 70, or 0 at best)
+    """
+
+  expect printed(assessment, false) == """
+    needs 2 of 4, has 1, 2 unknown (costs 70, or 0 at best)
+      late in June: needs yes, is unknown (not sure, 0 at best)
+      late in July: needs yes, is no (ruled out)
+      late in August: needs yes, is unknown (costs 70, or 0 at best)
+    """
+}
+
+test "a group that needs more parts than it has is ruled out" {
+  expect printed(Assessment(at_least(3, [fact("a", true), fact("b", false, cost: 5)]))) == """
+    needs 3 of 2, has 1 (ruled out)
+      b: needs yes, is no (would not help)
+    """
+
+  expect printed(Assessment(any_of([]))) == "needs 1 of 0, has 0 (ruled out)"
+  expect printed(Assessment(all_of([])), false) == "needs 1 of 0, has 0 (ruled out)"
+  expect printed(Assessment(at_least(0, [fact("a", false)])), false)
+    == "needs 2 of 1, has 1 (ruled out)"
+  expect printed(Assessment(at_least(1 << 56, []))) == "needs {1 << 56} of 0, has 0 (ruled out)"
+}
+
+test "a name prints on one line, and its entry keeps it exactly" {
+  assessment = Assessment(negated(negated(fact("fee\npaid", unknown, cost: 0))))
+  expect printed(assessment) == "fee paid: needs yes, is unknown (costs 0)"
+  expect assessment.statement_for(true) == entry("fee\npaid", true, unknown, :costs(0))
+}
