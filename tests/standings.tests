@@ -1,0 +1,153 @@
+// Compares statements with a slow version that works out each entry from scratch, and checks what
+// they must never do to the person who reads them.
+
+import verdict { Answer, Assessment, FactNeeded, PartsNeeded, Rule, Standing, Statement }
+import verdict { Requirement, negated }
+import ./model { FactCount }
+
+type LargeFactCount = Int where 7 <= it <= 80
+
+// What the slow version needs to know of a requirement, when it's taken as a whole rule.
+data Findings { verdict: Bool?, plan_cost: i128?, hope_cost: i128? }
+
+fn by_trying_everything(rule: Rule) -> Findings {
+  all = model.hopes(rule, true)
+  plans = all.filter(hope => hope.answers.is_empty())
+  worth_asking = all.filter(hope => plans.all(plan => hope.total_cost < plan.total_cost))
+  Findings {
+    verdict: model.forced_outcome(rule, model.facts_in(rule)),
+    plan_cost: plans.map(plan => plan.total_cost).min(),
+    hope_cost: worth_asking.map(hope => hope.total_cost).min(),
+  }
+}
+
+fn by_the_other_calls(rule: Rule) -> Findings {
+  assessment = Assessment(rule) catch _ { panic("a random rule repeats no name") }
+  Findings {
+    verdict: assessment.verdict(),
+    plan_cost: assessment.cheapest_way_to(true)?.total_cost,
+    hope_cost: assessment.hope_of(true)?.total_cost,
+  }
+}
+
+fn plain_standing(found: Findings, is_barred: Bool) -> Standing {
+  match (found.plan_cost, found.hope_cost) {
+    (none, none) => :ruled_out
+    _ if is_barred => :would_not_help
+    (none, some(hope)) => :not_sure(hope)
+    (some(plan), some(hope)) => :costs_or_less(plan, hope)
+    (some(plan), none) => :costs(plan)
+  }
+}
+
+// The statement for a yes. `is_negated` says whether the rule is under an odd number of nots, and
+// `is_barred` whether a requirement above it is ruled out.
+fn plain_statement(
+  rule: Rule,
+  is_negated: Bool,
+  is_barred: Bool,
+  look_at: fn(Rule) -> Findings,
+) -> Statement? {
+  found = look_at(if is_negated { negated(rule) } else { rule })
+  if found.verdict == true { return none }
+
+  standing = plain_standing(found, is_barred)
+  requirement: Requirement = match rule {
+    :negated(inner) => return plain_statement(inner, not is_negated, is_barred, look_at)
+    :fact(fact) => :fact(FactNeeded { name: fact.name, needed: not is_negated, truth: fact.truth })
+    :group(quorum, parts) => {
+      count: Int = match quorum {
+        :all => parts.size
+        :any => 1
+        :at_least(least) => least
+      }
+
+      verdicts = parts.map(part => look_at(if is_negated { negated(part) } else { part }).verdict)
+      :group(PartsNeeded {
+        needed: if is_negated { parts.size - count + 1 } else { count },
+        size: parts.size,
+        met_count: verdicts.count(verdict => verdict == true),
+        unknown_count: verdicts.count(verdict => verdict is none),
+        unmet: parts.filter_map(part => {
+          plain_statement(part, is_negated, is_barred or standing is :ruled_out, look_at)
+        }),
+      })
+    }
+  }
+
+  Statement { requirement, standing }
+}
+
+test "each entry is what trying every combination gives" (seed: u64, size: FactCount) {
+  for rule in model.random_rules(seed, size) {
+    expect Assessment(rule).statement_for(true)
+      == plain_statement(rule, false, false, by_trying_everything)
+  }
+}
+
+test "each entry agrees with its own verdict, plan and hope" (seed: u64, size: LargeFactCount) {
+  for rule in model.random_rules(seed, size) {
+    expect Assessment(rule).statement_for(true)
+      == plain_statement(rule, false, false, by_the_other_calls)
+  }
+}
+
+test "the statement for a no is the negated rule's for a yes" (seed: u64, size: u8) {
+  for rule in model.random_rules(seed, size) {
+    expect Assessment(rule).statement_for(false) == Assessment(negated(rule)).statement_for(true)
+  }
+}
+
+fn entries_in(statement: Statement) -> List<Statement> {
+  var entries: List<Statement> = [statement]
+  if statement.requirement is :group(group) { entries += group.unmet.flat_map(entries_in) }
+  entries
+}
+
+fn facts_needed(entries: [Statement]) -> List<Answer> {
+  entries.filter_map(entry => {
+    :fact(fact) = entry.requirement else return none
+    Answer { name: fact.name, truth: fact.needed }
+  })
+}
+
+test "nothing is kept from me" (seed: u64, size: FactCount, outcome: Bool) {
+  for rule in model.random_rules(seed, size) {
+    statement = Assessment(rule).statement_for(outcome) else continue
+    facts = model.facts_in(rule)
+    mended = model.after_answers(facts, facts_needed(entries_in(statement)))
+    expect model.forced_outcome(rule, mended) == outcome
+      or model.forced_outcome(rule, model.knowing_only(facts, [])) == not outcome
+  }
+}
+
+test "I'm ruled out just when the fixed facts say so" (seed: u64, size: FactCount, outcome: Bool) {
+  for rule in model.random_rules(seed, size) {
+    facts = model.facts_in(rule)
+    fixed_only = model.knowing_only(facts, facts.filter(fact => fact.cost is none))
+    expect (Assessment(rule).statement_for(outcome)?.standing == :ruled_out)
+      == (model.forced_outcome(rule, fixed_only) == not outcome)
+  }
+}
+
+fn has_price(entry: Statement) -> Bool { entry.standing is not (:ruled_out | :would_not_help) }
+
+// Whether some hope, however dear, would no longer be sure without this answer or change.
+fn could_help(need: Answer, rule: Rule, outcome: Bool) -> Bool {
+  facts = model.facts_in(rule)
+  model.hopes(rule, outcome).any(hope => {
+    steps =
+      hope.answers + hope.changes.map(change => Answer { name: change.name, truth: change.to })
+    others = steps.filter(step => step != need)
+    model.forced_outcome(rule, model.after_answers(facts, others)) != outcome
+  })
+}
+
+test "I'm only shown a price for what could help" (seed: u64, size: FactCount, outcome: Bool) {
+  for rule in model.random_rules(seed, size) {
+    statement = Assessment(rule).statement_for(outcome) else continue
+    for entry in entries_in(statement).filter(has_price) {
+      expect facts_needed(entries_in(entry)).any(need => could_help(need, rule, outcome))
+    }
+  }
+}
