@@ -1,5 +1,5 @@
-// Takes one applicant through a housing grant: what to ask, why they're refused, and what would
-// change that. Costs are in dollars, and a fact with no cost is fixed.
+// Takes one applicant through a housing grant: what to ask, why they're refused, all that stands in
+// their way, and what would change that. Costs are in dollars, and a fact with no cost is fixed.
 
 import verdict { Assessment, Plan, Rule, all_of, any_of, at_least, fact, negated, unknown }
 
@@ -26,6 +26,14 @@ fn report(assessment: Assessment) {
   if assessment.reason() is some(reason) {
     Console.print(if is_granted { "Granted, because:" } else { "Refused, because:" })
     Console.print("{reason}")
+  }
+
+  // A statement has prices in it, so it waits for a hope's questions as a quote does.
+  if assessment.verdict() == false
+      and assessment.hope_of(true) is none
+      and assessment.statement_for(true) is some(statement) {
+    Console.print("This is everything that stands in the way:")
+    Console.print("{statement}")
   }
 
   match assessment.reversal() {
