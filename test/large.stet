@@ -1,6 +1,7 @@
 // Runs very wide and very deep rules through every call, and checks the answers.
 
-import verdict { Assessment, Rule, all_of, any_of, at_least, fact, negated, unknown }
+import verdict { Assessment, Rule, Standing, Statement }
+import verdict { all_of, any_of, at_least, fact, negated, unknown }
 
 data WrongAnswer { call: Text }
 
@@ -41,6 +42,15 @@ fn try_wide_rule(size: Size) {
       and hope.changes.size == quarter
       and hope.total_cost == quarter * (quarter - 1) / 2,
   )
+
+  check(
+    "statement_for",
+    half_known.statement_for(true) is some(statement)
+      and statement.standing is :costs_or_less(cost, hoped)
+      and cost == half + quarter * (quarter - 1) / 2
+      and hoped == quarter * (quarter - 1) / 2
+      and "{statement}".lines().size == size + 1,
+  )
 }
 
 // Each level needs one more fact, so every answer is as deep as the rule.
@@ -63,7 +73,38 @@ fn try_deep_rule(depth: Size) {
   check("questions", open.questions().size == depth - 1)
 }
 
+// Counts the entries with this standing, down the first parts of a statement.
+fn count_down(statement: Statement, standing: Standing) -> Int {
+  here = Int(statement.standing == standing)
+  :group(group) = statement.requirement else return here
+  if group.unmet.is_empty() { here } else { here + count_down(group.unmet[0], standing) }
+}
+
+// A search for each entry would take the square of the depth. So would marking all that's under
+// each entry that's ruled out.
+fn try_deep_statements(depth: Size) {
+  open = chain(depth, unknown)
+  check(
+    "deep statement",
+    Assessment(open).statement_for(true)?.standing == :costs_or_less(depth, 0),
+  )
+
+  barred = Assessment(all_of([open, fact("bar", false)])).statement_for(true)
+  check("barred at the top", barred is some(top) and count_down(top, :would_not_help) == depth + 1)
+
+  var rule = fact("bar", false)
+  for i in 0..depth {
+    rule = negated(any_of([negated(rule), fact("f{i}", true, cost: 1)]))
+  }
+
+  check(
+    "barred at every level",
+    Assessment(rule).statement_for(true) is some(top) and count_down(top, :ruled_out) == depth + 1,
+  )
+}
+
 fn main() {
   try_wide_rule(1_000_000)
   try_deep_rule(5_000)
+  try_deep_statements(50_000)
 }
