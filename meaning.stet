@@ -342,6 +342,49 @@ pub spec fn could_open_a_way(name: Text, outcome: Bool, rule: Rule) -> Bool {
   any world: World { way_hangs_on(name, outcome, rule, world) }
 }
 
+// Whether the rule doesn't have the outcome, and this is its entry.
+pub spec fn is_entry_for(entry: Statement, rule: Rule, outcome: Bool) -> Bool {
+  verdict_after(rule, []) != outcome and match rule {
+    :fact(fact) => entry.requirement is :fact(shown)
+      and shown.name == fact.name
+      and shown.needed == outcome
+      and shown.truth == fact.truth
+    :negated(inner) => is_entry_for(entry, inner, not outcome)
+    :group(quorum, parts) => entry.requirement is :group(shown)
+      and shown.needed == parts_to_keep(quorum, parts.size, outcome)
+      and shown.size == parts.size
+      and shown.met_count == parts.count(part => verdict_after(part, []) == outcome)
+      and shown.unknown_count == parts.count(part => verdict_after(part, []) is none)
+      and are_entries_for(shown.unmet, parts, parts.size, outcome)
+  }
+}
+
+// Whether these are the entries for just those parts before `end` that don't have the outcome, in
+// their order.
+pub spec fn are_entries_for(entries: [Statement], parts: [Rule], end: Int, outcome: Bool) -> Bool {
+  if end <= 0 or end > parts.size { return entries.size == 0 }
+  if verdict_after(parts[end - 1], []) == outcome {
+    return are_entries_for(entries, parts, end - 1, outcome)
+  }
+
+  last = entries.size - 1
+  last >= 0
+    and is_entry_for(entries[last], parts[end - 1], outcome)
+    and are_entries_for(entries[..last], parts, end - 1, outcome)
+}
+
+// Each fact in a statement, with the truth that it needs.
+pub spec fn facts_needed(entry: Statement) -> [Answer] {
+  match entry.requirement {
+    :fact(fact) => [Answer { name: fact.name, truth: fact.needed }]
+    :group(group) => group.unmet.flat_map(part => facts_needed(part))
+  }
+}
+
+pub spec fn no_facts_could_give(outcome: Bool, rule: Rule) -> Bool {
+  every world: World { is_met(rule, world) != outcome }
+}
+
 // A line for the rule and its verdict, and under it the lines for its parts, one level deeper.
 pub spec fn outline_of(rule: Rule, depth: Int) -> [[u8]] {
   below = match rule {

@@ -61,6 +61,9 @@ fn Requirement.is_unknown(self) -> Bool {
 // Returns none if the rule already has the outcome. A group's costs come from its parts' entries,
 // since a search for each entry would take the square of the rule's depth.
 fn find_unmet(rule: Rule, outcome: Bool) -> Statement? {
+  claim (result is none) == (verdict_after(rule, []) == outcome)
+  claim if result is some(entry) { is_entry_for(entry, rule, outcome) }
+
   match rule {
     :fact(fact) => {
       if fact.truth == outcome { return none }
@@ -74,7 +77,15 @@ fn find_unmet(rule: Rule, outcome: Bool) -> Statement? {
     }
     :negated(inner) => find_unmet(inner, not outcome)
     :group(quorum, parts) => {
-      unmet = parts.filter_map(part => find_unmet(part, outcome))
+      var unmet = List<Statement>()
+      for at, part in parts {
+        invariant are_entries_for(unmet, parts, at, outcome)
+
+        if find_unmet(part, outcome) is some(entry) { unmet.push(entry) }
+      }
+
+      proof entries_are_counted(unmet, parts, parts.size, outcome)
+      proof entries_stay_without_prices(unmet, parts, parts.size, outcome)
       group_entry(quorum.parts_needed(parts.size, outcome), parts.size, unmet)
     }
   }
@@ -91,9 +102,7 @@ fn group_entry(needed: Int, size: Size, take unmet: List<Statement>) -> Statemen
     total_of_lowest(unmet.filter_map(entry => entry.standing.cost_at_best()), needed - met_count),
   )
 
-  if standing is :ruled_out {
-    for edit entry in unmet { withdraw_prices(edit entry) }
-  }
+  if standing is :ruled_out { withdraw_prices(edit unmet) }
 
   Statement {
     requirement: :group(PartsNeeded { needed, size, met_count, unknown_count, unmet }),
@@ -108,13 +117,17 @@ fn total_of_lowest(take costs: List<i128>, count: Int) -> i128? {
   costs[..count].sum()
 }
 
-// Marks an entry, and those under it, as being under one that's ruled out.
-fn withdraw_prices(edit entry: Statement) {
-  // The entries under this one are marked already. Stopping here means that none is marked twice.
-  if entry.standing is :ruled_out { return }
+// Marks these entries, and all those under them, as being under one that's ruled out.
+// allow(deep-input): it goes only as deep as the rule that the caller built
+fn withdraw_prices(edit entries: List<Statement>) {
+  claim terminates
+  claim entries == (old entries).map(entry => without_prices(entry))
 
-  entry.standing = :would_not_help
-  if edit entry.requirement is :group(group) {
-    for edit part in group.unmet { withdraw_prices(edit part) }
+  for edit entry in entries {
+    // What's under such an entry is marked already. Skipping it means that none is marked twice.
+    if entry.standing is :ruled_out { continue }
+
+    entry.standing = :would_not_help
+    if edit entry.requirement is :group(group) { withdraw_prices(edit group.unmet) }
   }
 }

@@ -6,7 +6,7 @@ pub module
 part rules, meaning, search, questions, statement, outline
 part proofs/verdicts, proofs/questions, proofs/answers, proofs/reversals
 part proofs/reasons, proofs/shapes, proofs/plans, proofs/costs, proofs/rivals, proofs/order
-part proofs/hopes
+part proofs/hopes, proofs/entries
 
 // A rule that has been checked to use each condition once. Every answer relies on that, because it
 // lets each part of a group be worked out without looking at the others.
@@ -210,7 +210,20 @@ pub fn Assessment.reversal(self) -> Reversal {
 // Returns all that stands in the way of `outcome`, where a reason gives just one ground. Returns
 // none if that's the verdict already. Before you show its prices, see whether `hope_of` has
 // questions that could lower them.
-pub fn Assessment.statement_for(self, outcome: Bool) -> Statement? { find_unmet(@rule, outcome) }
+pub fn Assessment.statement_for(self, outcome: Bool) -> Statement? {
+  claim (result is none) == (@verdict() == outcome)
+  claim if result is some(statement) { is_entry_for(statement, @rule, outcome) }
+
+  // Nothing is kept from me.
+  claim if result is some(statement) {
+    is_sure_after(facts_needed(statement), [], @rule, outcome)
+      or no_facts_could_give(outcome, @rule)
+  }
+
+  found = find_unmet(@rule, outcome)
+  proof statement_hides_nothing(found, @rule, outcome)
+  found
+}
 
 // Returns the names of the unknown facts that could still change the verdict, in the rule's order.
 pub fn Assessment.questions(self) -> List<Text> {

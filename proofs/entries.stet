@@ -1,0 +1,233 @@
+// Why a statement has an entry for each unmet requirement, and so leaves nothing out.
+
+part of verdict
+
+spec fn without_prices(entry: Statement) -> Statement {
+  if entry.standing is :ruled_out { return entry }
+  requirement: Requirement = match entry.requirement {
+    :fact(_) => entry.requirement
+    :group(group) => {
+      :group(PartsNeeded { ..group, unmet: group.unmet.map(part => without_prices(part)) })
+    }
+  }
+
+  Statement { requirement, standing: :would_not_help }
+}
+
+proof fn entry_stays_without_prices(entry: Statement, rule: Rule, outcome: Bool) {
+  require is_entry_for(entry, rule, outcome)
+  claim is_entry_for(without_prices(entry), rule, outcome)
+
+  if rule is :negated(inner) {
+    entry_stays_without_prices(entry, inner, not outcome)
+  } else if rule is :group(_, parts) and entry.requirement is :group(group) {
+    entries_stay_without_prices(group.unmet, parts, parts.size, outcome)
+  }
+}
+
+proof fn entries_stay_without_prices(entries: [Statement], parts: [Rule], end: Int, outcome: Bool) {
+  require 0 <= end <= parts.size, are_entries_for(entries, parts, end, outcome)
+  claim are_entries_for(entries.map(entry => without_prices(entry)), parts, end, outcome)
+
+  if end == 0 { return }
+  if verdict_after(parts[end - 1], []) == outcome {
+    entries_stay_without_prices(entries, parts, end - 1, outcome)
+  } else {
+    last = entries.size - 1
+    entry_stays_without_prices(entries[last], parts[end - 1], outcome)
+    entries_stay_without_prices(entries[..last], parts, end - 1, outcome)
+  }
+}
+
+spec fn is_shown_as_unknown(entry: Statement) -> Bool {
+  match entry.requirement {
+    :fact(fact) => fact.truth is none
+    :group(group) => group.met_count + group.unknown_count >= group.needed
+  }
+}
+
+proof fn verdicts_add_up(parts: [Rule]) {
+  claim parts.count(part => verdict_after(part, []) == true)
+      + parts.count(part => verdict_after(part, []) == false)
+      + parts.count(part => verdict_after(part, []) is none)
+    == parts.size
+}
+
+proof fn entry_shows_its_verdict(entry: Statement, rule: Rule, outcome: Bool) {
+  require is_entry_for(entry, rule, outcome)
+  claim is_shown_as_unknown(entry) == (verdict_after(rule, []) is none)
+
+  match rule {
+    :fact(_) => {}
+    :negated(inner) => entry_shows_its_verdict(entry, inner, not outcome)
+    :group(_, parts) => verdicts_add_up(parts)
+  }
+}
+
+proof fn entries_are_counted(entries: [Statement], parts: [Rule], end: Int, outcome: Bool) {
+  require 0 <= end <= parts.size, are_entries_for(entries, parts, end, outcome)
+  claim end - entries.size == parts[..end].count(part => verdict_after(part, []) == outcome)
+  claim entries.count(entry => is_shown_as_unknown(entry))
+    == parts[..end].count(part => verdict_after(part, []) is none)
+
+  if end == 0 { return }
+  if verdict_after(parts[end - 1], []) == outcome {
+    entries_are_counted(entries, parts, end - 1, outcome)
+  } else {
+    last = entries.size - 1
+    entry_shows_its_verdict(entries[last], parts[end - 1], outcome)
+    entries_are_counted(entries[..last], parts, end - 1, outcome)
+  }
+}
+
+// Whether every need that holds now still does in this world.
+spec fn loses_nothing(world: World, all: [Need]) -> Bool {
+  every need in all {
+    if need.fact.truth == need.wanted { holds(need, world) }
+  }
+}
+
+spec fn comes_true(world: World, answers: [Answer]) -> Bool {
+  every answer in answers { world.true_names.has(answer.name) == answer.truth }
+}
+
+proof fn met_rule_stays_met(rule: Rule, outcome: Bool, world: World) {
+  require loses_nothing(world, needs(rule, outcome))
+  claim if verdict_after(rule, []) == outcome { is_met(rule, world) == outcome }
+
+  match rule {
+    :fact(_) => {}
+    :negated(inner) => met_rule_stays_met(inner, not outcome, world)
+    :group(_, parts) => {
+      prove every part in parts {
+        if verdict_after(part, []) == outcome { is_met(part, world) == outcome }
+      } by {
+        met_rule_stays_met(part, outcome, world)
+      }
+    }
+  }
+}
+
+// Once its statement's facts are mended, a rule has the outcome if it does in any `other` world.
+proof fn mended_is_best(entry: Statement, rule: Rule, outcome: Bool, mended: World, other: World) {
+  require is_entry_for(entry, rule, outcome), loses_nothing(mended, needs(rule, outcome))
+  require comes_true(mended, facts_needed(entry))
+  claim if is_met(rule, other) == outcome { is_met(rule, mended) == outcome }
+
+  if rule is :negated(inner) {
+    mended_is_best(entry, inner, not outcome, mended, other)
+  } else if rule is :group(_, parts) and entry.requirement is :group(group) {
+    mended_parts_are_best(group.unmet, parts, parts.size, outcome, mended, other)
+  }
+}
+
+proof fn mended_parts_are_best(
+  entries: [Statement],
+  parts: [Rule],
+  end: Int,
+  outcome: Bool,
+  mended: World,
+  other: World,
+) {
+  require 0 <= end <= parts.size, are_entries_for(entries, parts, end, outcome)
+  require every part in parts { loses_nothing(mended, needs(part, outcome)) }
+  require every entry in entries { comes_true(mended, facts_needed(entry)) }
+  claim every part in parts[..end] {
+    if is_met(part, other) == outcome { is_met(part, mended) == outcome }
+  }
+
+  if end == 0 { return }
+  if verdict_after(parts[end - 1], []) == outcome {
+    met_rule_stays_met(parts[end - 1], outcome, mended)
+    mended_parts_are_best(entries, parts, end - 1, outcome, mended, other)
+  } else {
+    last = entries.size - 1
+    mended_is_best(entries[last], parts[end - 1], outcome, mended, other)
+    mended_parts_are_best(entries[..last], parts, end - 1, outcome, mended, other)
+  }
+}
+
+spec fn are_among(answers: [Answer], all: [Need]) -> Bool {
+  every answer in answers {
+    any need in all {
+      need.fact.name == answer.name and need.wanted == answer.truth
+    }
+  }
+}
+
+proof fn entry_lists_needs(entry: Statement, rule: Rule, outcome: Bool) {
+  require is_entry_for(entry, rule, outcome)
+  claim are_among(facts_needed(entry), needs(rule, outcome))
+
+  if rule is :negated(inner) {
+    entry_lists_needs(entry, inner, not outcome)
+  } else if rule is :group(_, parts) and entry.requirement is :group(group) {
+    entries_list_needs(group.unmet, parts, parts.size, outcome)
+  }
+}
+
+proof fn entries_list_needs(entries: [Statement], parts: [Rule], end: Int, outcome: Bool) {
+  require 0 <= end <= parts.size, are_entries_for(entries, parts, end, outcome)
+  claim are_among(
+    entries.flat_map(entry => facts_needed(entry)),
+    parts[..end].flat_map(part => needs(part, outcome)),
+  )
+
+  if end == 0 { return }
+  if verdict_after(parts[end - 1], []) == outcome {
+    entries_list_needs(entries, parts, end - 1, outcome)
+  } else {
+    last = entries.size - 1
+    entry_lists_needs(entries[last], parts[end - 1], outcome)
+    entries_list_needs(entries[..last], parts, end - 1, outcome)
+  }
+}
+
+proof fn answers_mend(answers: [Answer], rule: Rule, outcome: Bool, world: World) {
+  require names_differ(facts_in(rule)), are_among(answers, needs(rule, outcome))
+  require is_possible(world, facts_in(rule).map(fact => as_answered(fact, answers)), [])
+  claim loses_nothing(world, needs(rule, outcome)) and comes_true(world, answers)
+
+  spec all = needs(rule, outcome)
+  needs_are_of_facts(rule, outcome)
+
+  // No condition is used twice, so no fact is needed both ways.
+  prove every a in all {
+    every b in all {
+      if a.fact.name == b.fact.name { a == b }
+    }
+  }
+
+  prove every need in all {
+    if need.fact.truth == need.wanted or answers.any(answer => answer.name == need.fact.name) {
+      as_answered(need.fact, answers).truth == need.wanted
+    }
+  }
+
+  prove every need in all {
+    if as_answered(need.fact, answers).truth == need.wanted { holds(need, world) }
+  }
+}
+
+proof fn statement_hides_nothing(found: Statement?, rule: Rule, outcome: Bool) {
+  require names_differ(facts_in(rule))
+  require if found is some(entry) { is_entry_for(entry, rule, outcome) }
+  claim if found is some(entry) {
+    is_sure_after(facts_needed(entry), [], rule, outcome) or no_facts_could_give(outcome, rule)
+  }
+
+  entry = found else return
+  spec answers = facts_needed(entry)
+  entry_lists_needs(entry, rule, outcome)
+  prove every mended: World {
+    every other: World {
+      if is_possible(mended, facts_in(rule).map(fact => as_answered(fact, answers)), [])
+          and is_met(rule, other) == outcome {
+        is_met(rule, mended) == outcome
+      }
+    }
+  } by {
+    answers_mend(answers, rule, outcome, mended)
+    mended_is_best(entry, rule, outcome, mended, other)
+  }
+}
