@@ -342,35 +342,71 @@ pub spec fn could_open_a_way(name: Text, outcome: Bool, rule: Rule) -> Bool {
   any world: World { way_hangs_on(name, outcome, rule, world) }
 }
 
-// Whether the rule doesn't have the outcome, and this is its entry.
-pub spec fn is_entry_for(entry: Statement, rule: Rule, outcome: Bool) -> Bool {
-  verdict_after(rule, []) != outcome and match rule {
-    :fact(fact) => entry.requirement is :fact(shown)
-      and shown.name == fact.name
-      and shown.needed == outcome
-      and shown.truth == fact.truth
-    :negated(inner) => is_entry_for(entry, inner, not outcome)
-    :group(quorum, parts) => entry.requirement is :group(shown)
-      and shown.needed == parts_to_keep(quorum, parts.size, outcome)
-      and shown.size == parts.size
-      and shown.met_count == parts.count(part => verdict_after(part, []) == outcome)
-      and shown.unknown_count == parts.count(part => verdict_after(part, []) is none)
-      and are_entries_for(shown.unmet, parts, parts.size, outcome)
-  }
+// Whether the rule doesn't have the outcome, and this is its entry. `is_barred` says whether a
+// requirement above it is ruled out.
+pub spec fn is_entry_for(entry: Statement, rule: Rule, outcome: Bool, is_barred: Bool) -> Bool {
+  verdict_after(rule, []) != outcome
+    and is_standing(entry.standing, plan_cost(rule, outcome), hope_cost(rule, outcome), is_barred)
+    and match rule {
+      :fact(fact) => entry.requirement is :fact(shown)
+        and shown.name == fact.name
+        and shown.needed == outcome
+        and shown.truth == fact.truth
+      :negated(inner) => is_entry_for(entry, inner, not outcome, is_barred)
+      :group(quorum, parts) => entry.requirement is :group(shown)
+        and shown.needed == parts_to_keep(quorum, parts.size, outcome)
+        and shown.size == parts.size
+        and shown.met_count == parts.count(part => verdict_after(part, []) == outcome)
+        and shown.unknown_count == parts.count(part => verdict_after(part, []) is none)
+        and are_entries_for(
+          shown.unmet,
+          parts,
+          parts.size,
+          outcome,
+          is_barred or entry.standing is :ruled_out,
+        )
+    }
 }
 
 // Whether these are the entries for just those parts before `end` that don't have the outcome, in
 // their order.
-pub spec fn are_entries_for(entries: [Statement], parts: [Rule], end: Int, outcome: Bool) -> Bool {
+pub spec fn are_entries_for(
+  entries: [Statement],
+  parts: [Rule],
+  end: Int,
+  outcome: Bool,
+  is_barred: Bool,
+) -> Bool {
   if end <= 0 or end > parts.size { return entries.size == 0 }
   if verdict_after(parts[end - 1], []) == outcome {
-    return are_entries_for(entries, parts, end - 1, outcome)
+    return are_entries_for(entries, parts, end - 1, outcome, is_barred)
   }
 
   last = entries.size - 1
   last >= 0
-    and is_entry_for(entries[last], parts[end - 1], outcome)
-    and are_entries_for(entries[..last], parts, end - 1, outcome)
+    and is_entry_for(entries[last], parts[end - 1], outcome, is_barred)
+    and are_entries_for(entries[..last], parts, end - 1, outcome, is_barred)
+}
+
+// Whether this is the standing of a requirement whose cheapest sure plan and hope cost this much.
+pub spec fn is_standing(standing: Standing, plan: Int?, hope: Int?, is_barred: Bool) -> Bool {
+  if plan is none and hope is none { return standing is :ruled_out }
+  if is_barred { return standing is :would_not_help }
+  match standing {
+    :not_sure(hoped) => plan is none and hope == hoped
+    :costs_or_less(cost, hoped) => plan == cost and hope == hoped
+    :costs(cost) => plan == cost and hope is none
+    :ruled_out | :would_not_help => false
+  }
+}
+
+// What the rule's cheapest sure plan costs, and what its hope does, if it has them. They're just
+// what `cheapest_way_to` and `hope_of` quote, as `costs_are_as_quoted` proves.
+pub spec fn plan_cost(rule: Rule, outcome: Bool) -> Int? { lowest_cost(rule, outcome, :per_change) }
+
+pub spec fn hope_cost(rule: Rule, outcome: Bool) -> Int? {
+  hoped = lowest_cost(rule, outcome, :hopeful) else return none
+  if plan_cost(rule, outcome) is some(cost) and cost <= hoped { none } else { hoped }
 }
 
 // Each fact in a statement, with the truth that it needs.

@@ -50,6 +50,7 @@ fn prune(rule: Rule, outcome: Bool, pricing: Pricing) -> Pruning? {
   claim if result is some(pruning) { is_sound(pruning, rule, outcome, pricing) }
   claim if result is some(pruning) { is_pruned_from(pruning.rule, rule, outcome) }
   claim is_cheapest(result?.price, rule, outcome, pricing)
+  claim result?.price.cost == lowest_cost(rule, outcome, pricing)
 
   match rule {
     :fact(fact) => Pruning { rule, price: try pricing.price(fact, outcome) }
@@ -68,6 +69,7 @@ fn prune(rule: Rule, outcome: Bool, pricing: Pricing) -> Pruning? {
       prices: List<Price?> = options.map(option => option?.price)
 
       proof group_has_no_rival(quorum, parts, prices, outcome, pricing)
+      proof group_has_no_cost(quorum, parts, prices, outcome, pricing)
       is_kept = try pick_cheapest(prices, quorum.parts_needed(parts.size, outcome))
       spec all_options = options
       pruning = regroup(quorum.after_pruning(outcome), options, is_kept)
@@ -76,6 +78,7 @@ fn prune(rule: Rule, outcome: Bool, pricing: Pricing) -> Pruning? {
       proof group_is_cheapest(
         quorum, parts, all_options, prices, is_kept, outcome, pricing, pruning.price,
       )
+      proof kept_cost_is_lowest(quorum, parts, all_options, prices, is_kept, outcome, pricing)
       pruning
     }
   }

@@ -62,7 +62,7 @@ fn Requirement.is_unknown(self) -> Bool {
 // since a search for each entry would take the square of the rule's depth.
 fn find_unmet(rule: Rule, outcome: Bool) -> Statement? {
   claim (result is none) == (verdict_after(rule, []) == outcome)
-  claim if result is some(entry) { is_entry_for(entry, rule, outcome) }
+  claim if result is some(entry) { is_entry_for(entry, rule, outcome, false) }
 
   match rule {
     :fact(fact) => {
@@ -79,13 +79,14 @@ fn find_unmet(rule: Rule, outcome: Bool) -> Statement? {
     :group(quorum, parts) => {
       var unmet = List<Statement>()
       for at, part in parts {
-        invariant are_entries_for(unmet, parts, at, outcome)
+        invariant are_entries_for(unmet, parts, at, outcome, false)
 
         if find_unmet(part, outcome) is some(entry) { unmet.push(entry) }
       }
 
-      proof entries_are_counted(unmet, parts, parts.size, outcome)
+      proof entries_are_counted(unmet, parts, parts.size, outcome, false)
       proof entries_stay_without_prices(unmet, parts, parts.size, outcome)
+      proof group_costs_what_is_unmet(unmet, quorum, parts, outcome)
       group_entry(quorum.parts_needed(parts.size, outcome), parts.size, unmet)
     }
   }
@@ -98,8 +99,8 @@ fn group_entry(needed: Int, size: Size, take unmet: List<Statement>) -> Statemen
 
   unknown_count = unmet.count(entry => entry.requirement.is_unknown())
   standing = standing_from(
-    total_of_lowest(unmet.filter_map(entry => entry.standing.sure_cost()), needed - met_count),
-    total_of_lowest(unmet.filter_map(entry => entry.standing.cost_at_best()), needed - met_count),
+    total_of_lowest(unmet.map(entry => entry.standing.sure_cost()), needed - met_count),
+    total_of_lowest(unmet.map(entry => entry.standing.cost_at_best()), needed - met_count),
   )
 
   if standing is :ruled_out { withdraw_prices(edit unmet) }
@@ -110,11 +111,16 @@ fn group_entry(needed: Int, size: Size, take unmet: List<Statement>) -> Statemen
   }
 }
 
-// Returns none if there are fewer than `count` costs.
-fn total_of_lowest(take costs: List<i128>, count: Int) -> i128? {
-  if costs.size < count { return none }
-  costs.sort()
-  costs[..count].sum()
+// Returns none if fewer than `count` have a cost.
+fn total_of_lowest(costs: [i128?], count: Int) -> i128? {
+  require count > 0
+  claim result == least_total(costs, count)
+
+  var ranked = costs.filter_map(cost => cost)
+  if ranked.size < count { return none }
+  ranked.sort()
+  proof lowest_come_first(costs, ranked, count)
+  ranked[..count].sum()
 }
 
 // Marks these entries, and all those under them, as being under one that's ruled out.

@@ -6,7 +6,7 @@ pub module
 part rules, meaning, search, questions, statement, outline
 part proofs/verdicts, proofs/questions, proofs/answers, proofs/reversals
 part proofs/reasons, proofs/shapes, proofs/plans, proofs/costs, proofs/rivals, proofs/order
-part proofs/hopes, proofs/entries
+part proofs/hopes, proofs/entries, proofs/standings
 
 // A rule that has been checked to use each condition once. Every answer relies on that, because it
 // lets each part of a group be worked out without looking at the others.
@@ -107,6 +107,8 @@ pub fn Assessment.cheapest_way_to(self, outcome: Bool) -> Plan? {
       and are_listed_in_order(plan.changes.map(change => change.name), facts_in(@rule))
   }
 
+  claim result?.total_cost == plan_cost(@rule, outcome)
+
   found = prune(@rule, outcome, :per_change)
   proof no_way_is_cheaper(found?.price, @rule, outcome)
   pruning = try found
@@ -147,6 +149,7 @@ pub fn Assessment.hope_of(self, outcome: Bool) -> Hope? {
   }
 
   claim if result is some(hope) { has_nothing_to_spare(hope, outcome, @rule) }
+  claim is_lowest_hope(result, @rule, outcome)
 
   found = prune(@rule, outcome, :hopeful)
   proof no_hope_is_better(found?.price, @rule, outcome)
@@ -212,7 +215,16 @@ pub fn Assessment.reversal(self) -> Reversal {
 // questions that could lower them.
 pub fn Assessment.statement_for(self, outcome: Bool) -> Statement? {
   claim (result is none) == (@verdict() == outcome)
-  claim if result is some(statement) { is_entry_for(statement, @rule, outcome) }
+  claim if result is some(statement) { is_entry_for(statement, @rule, outcome, false) }
+
+  claim if result is some(statement) {
+    is_standing(
+      statement.standing,
+      @cheapest_way_to(outcome)?.total_cost,
+      @hope_of(outcome)?.total_cost,
+      false,
+    )
+  }
 
   // Nothing is kept from me.
   claim if result is some(statement) {
@@ -223,6 +235,12 @@ pub fn Assessment.statement_for(self, outcome: Bool) -> Statement? {
   found = find_unmet(@rule, outcome)
   proof statement_hides_nothing(found, @rule, outcome)
   found
+}
+
+// So the costs in each entry are those that its requirement would be quoted, as a whole rule.
+pub proof fn costs_are_as_quoted(assessment: Assessment, outcome: Bool) {
+  claim plan_cost(assessment.rule, outcome) == assessment.cheapest_way_to(outcome)?.total_cost
+    and hope_cost(assessment.rule, outcome) == assessment.hope_of(outcome)?.total_cost
 }
 
 // Returns the names of the unknown facts that could still change the verdict, in the rule's order.

@@ -15,9 +15,10 @@ spec fn without_prices(entry: Statement) -> Statement {
 }
 
 proof fn entry_stays_without_prices(entry: Statement, rule: Rule, outcome: Bool) {
-  require is_entry_for(entry, rule, outcome)
-  claim is_entry_for(without_prices(entry), rule, outcome)
+  require is_entry_for(entry, rule, outcome, false)
+  claim is_entry_for(without_prices(entry), rule, outcome, true)
 
+  if entry.standing is :ruled_out and rule is :group(_, _) { return }
   if rule is :negated(inner) {
     entry_stays_without_prices(entry, inner, not outcome)
   } else if rule is :group(_, parts) and entry.requirement is :group(group) {
@@ -26,8 +27,8 @@ proof fn entry_stays_without_prices(entry: Statement, rule: Rule, outcome: Bool)
 }
 
 proof fn entries_stay_without_prices(entries: [Statement], parts: [Rule], end: Int, outcome: Bool) {
-  require 0 <= end <= parts.size, are_entries_for(entries, parts, end, outcome)
-  claim are_entries_for(entries.map(entry => without_prices(entry)), parts, end, outcome)
+  require 0 <= end <= parts.size, are_entries_for(entries, parts, end, outcome, false)
+  claim are_entries_for(entries.map(entry => without_prices(entry)), parts, end, outcome, true)
 
   if end == 0 { return }
   if verdict_after(parts[end - 1], []) == outcome {
@@ -53,30 +54,36 @@ proof fn verdicts_add_up(parts: [Rule]) {
     == parts.size
 }
 
-proof fn entry_shows_its_verdict(entry: Statement, rule: Rule, outcome: Bool) {
-  require is_entry_for(entry, rule, outcome)
+proof fn entry_shows_its_verdict(entry: Statement, rule: Rule, outcome: Bool, is_barred: Bool) {
+  require is_entry_for(entry, rule, outcome, is_barred)
   claim is_shown_as_unknown(entry) == (verdict_after(rule, []) is none)
 
   match rule {
     :fact(_) => {}
-    :negated(inner) => entry_shows_its_verdict(entry, inner, not outcome)
+    :negated(inner) => entry_shows_its_verdict(entry, inner, not outcome, is_barred)
     :group(_, parts) => verdicts_add_up(parts)
   }
 }
 
-proof fn entries_are_counted(entries: [Statement], parts: [Rule], end: Int, outcome: Bool) {
-  require 0 <= end <= parts.size, are_entries_for(entries, parts, end, outcome)
+proof fn entries_are_counted(
+  entries: [Statement],
+  parts: [Rule],
+  end: Int,
+  outcome: Bool,
+  is_barred: Bool,
+) {
+  require 0 <= end <= parts.size, are_entries_for(entries, parts, end, outcome, is_barred)
   claim end - entries.size == parts[..end].count(part => verdict_after(part, []) == outcome)
   claim entries.count(entry => is_shown_as_unknown(entry))
     == parts[..end].count(part => verdict_after(part, []) is none)
 
   if end == 0 { return }
   if verdict_after(parts[end - 1], []) == outcome {
-    entries_are_counted(entries, parts, end - 1, outcome)
+    entries_are_counted(entries, parts, end - 1, outcome, is_barred)
   } else {
     last = entries.size - 1
-    entry_shows_its_verdict(entries[last], parts[end - 1], outcome)
-    entries_are_counted(entries[..last], parts, end - 1, outcome)
+    entry_shows_its_verdict(entries[last], parts[end - 1], outcome, is_barred)
+    entries_are_counted(entries[..last], parts, end - 1, outcome, is_barred)
   }
 }
 
@@ -109,15 +116,30 @@ proof fn met_rule_stays_met(rule: Rule, outcome: Bool, world: World) {
 }
 
 // Once its statement's facts are mended, a rule has the outcome if it does in any `other` world.
-proof fn mended_is_best(entry: Statement, rule: Rule, outcome: Bool, mended: World, other: World) {
-  require is_entry_for(entry, rule, outcome), loses_nothing(mended, needs(rule, outcome))
+proof fn mended_is_best(
+  entry: Statement,
+  rule: Rule,
+  outcome: Bool,
+  is_barred: Bool,
+  mended: World,
+  other: World,
+) {
+  require is_entry_for(entry, rule, outcome, is_barred), loses_nothing(mended, needs(rule, outcome))
   require comes_true(mended, facts_needed(entry))
   claim if is_met(rule, other) == outcome { is_met(rule, mended) == outcome }
 
   if rule is :negated(inner) {
-    mended_is_best(entry, inner, not outcome, mended, other)
+    mended_is_best(entry, inner, not outcome, is_barred, mended, other)
   } else if rule is :group(_, parts) and entry.requirement is :group(group) {
-    mended_parts_are_best(group.unmet, parts, parts.size, outcome, mended, other)
+    mended_parts_are_best(
+      group.unmet,
+      parts,
+      parts.size,
+      outcome,
+      is_barred or entry.standing is :ruled_out,
+      mended,
+      other,
+    )
   }
 }
 
@@ -126,10 +148,11 @@ proof fn mended_parts_are_best(
   parts: [Rule],
   end: Int,
   outcome: Bool,
+  is_barred: Bool,
   mended: World,
   other: World,
 ) {
-  require 0 <= end <= parts.size, are_entries_for(entries, parts, end, outcome)
+  require 0 <= end <= parts.size, are_entries_for(entries, parts, end, outcome, is_barred)
   require every part in parts { loses_nothing(mended, needs(part, outcome)) }
   require every entry in entries { comes_true(mended, facts_needed(entry)) }
   claim every part in parts[..end] {
@@ -139,11 +162,11 @@ proof fn mended_parts_are_best(
   if end == 0 { return }
   if verdict_after(parts[end - 1], []) == outcome {
     met_rule_stays_met(parts[end - 1], outcome, mended)
-    mended_parts_are_best(entries, parts, end - 1, outcome, mended, other)
+    mended_parts_are_best(entries, parts, end - 1, outcome, is_barred, mended, other)
   } else {
     last = entries.size - 1
-    mended_is_best(entries[last], parts[end - 1], outcome, mended, other)
-    mended_parts_are_best(entries[..last], parts, end - 1, outcome, mended, other)
+    mended_is_best(entries[last], parts[end - 1], outcome, is_barred, mended, other)
+    mended_parts_are_best(entries[..last], parts, end - 1, outcome, is_barred, mended, other)
   }
 }
 
@@ -155,19 +178,31 @@ spec fn are_among(answers: [Answer], all: [Need]) -> Bool {
   }
 }
 
-proof fn entry_lists_needs(entry: Statement, rule: Rule, outcome: Bool) {
-  require is_entry_for(entry, rule, outcome)
+proof fn entry_lists_needs(entry: Statement, rule: Rule, outcome: Bool, is_barred: Bool) {
+  require is_entry_for(entry, rule, outcome, is_barred)
   claim are_among(facts_needed(entry), needs(rule, outcome))
 
   if rule is :negated(inner) {
-    entry_lists_needs(entry, inner, not outcome)
+    entry_lists_needs(entry, inner, not outcome, is_barred)
   } else if rule is :group(_, parts) and entry.requirement is :group(group) {
-    entries_list_needs(group.unmet, parts, parts.size, outcome)
+    entries_list_needs(
+      group.unmet,
+      parts,
+      parts.size,
+      outcome,
+      is_barred or entry.standing is :ruled_out,
+    )
   }
 }
 
-proof fn entries_list_needs(entries: [Statement], parts: [Rule], end: Int, outcome: Bool) {
-  require 0 <= end <= parts.size, are_entries_for(entries, parts, end, outcome)
+proof fn entries_list_needs(
+  entries: [Statement],
+  parts: [Rule],
+  end: Int,
+  outcome: Bool,
+  is_barred: Bool,
+) {
+  require 0 <= end <= parts.size, are_entries_for(entries, parts, end, outcome, is_barred)
   claim are_among(
     entries.flat_map(entry => facts_needed(entry)),
     parts[..end].flat_map(part => needs(part, outcome)),
@@ -175,11 +210,11 @@ proof fn entries_list_needs(entries: [Statement], parts: [Rule], end: Int, outco
 
   if end == 0 { return }
   if verdict_after(parts[end - 1], []) == outcome {
-    entries_list_needs(entries, parts, end - 1, outcome)
+    entries_list_needs(entries, parts, end - 1, outcome, is_barred)
   } else {
     last = entries.size - 1
-    entry_lists_needs(entries[last], parts[end - 1], outcome)
-    entries_list_needs(entries[..last], parts, end - 1, outcome)
+    entry_lists_needs(entries[last], parts[end - 1], outcome, is_barred)
+    entries_list_needs(entries[..last], parts, end - 1, outcome, is_barred)
   }
 }
 
@@ -211,14 +246,14 @@ proof fn answers_mend(answers: [Answer], rule: Rule, outcome: Bool, world: World
 
 proof fn statement_hides_nothing(found: Statement?, rule: Rule, outcome: Bool) {
   require names_differ(facts_in(rule))
-  require if found is some(entry) { is_entry_for(entry, rule, outcome) }
+  require if found is some(entry) { is_entry_for(entry, rule, outcome, false) }
   claim if found is some(entry) {
     is_sure_after(facts_needed(entry), [], rule, outcome) or no_facts_could_give(outcome, rule)
   }
 
   entry = found else return
   spec answers = facts_needed(entry)
-  entry_lists_needs(entry, rule, outcome)
+  entry_lists_needs(entry, rule, outcome, false)
   prove every mended: World {
     every other: World {
       if is_possible(mended, facts_in(rule).map(fact => as_answered(fact, answers)), [])
@@ -228,6 +263,6 @@ proof fn statement_hides_nothing(found: Statement?, rule: Rule, outcome: Bool) {
     }
   } by {
     answers_mend(answers, rule, outcome, mended)
-    mended_is_best(entry, rule, outcome, mended, other)
+    mended_is_best(entry, rule, outcome, false, mended, other)
   }
 }
