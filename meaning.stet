@@ -421,6 +421,44 @@ pub spec fn no_facts_could_give(outcome: Bool, rule: Rule) -> Bool {
   every world: World { is_met(rule, world) != outcome }
 }
 
+pub spec fn has_price(entry: Statement) -> Bool {
+  entry.standing is not (:ruled_out | :would_not_help)
+}
+
+// The names of the facts that have a price, at any depth.
+pub spec fn priced_names(entry: Statement) -> [Text] {
+  match entry.requirement {
+    :fact(fact) => if has_price(entry) { [fact.name] } else { [] }
+    :group(group) => group.unmet.flat_map(part => priced_names(part))
+  }
+}
+
+// Whether each group that has a price, at any depth, has a fact under it that has one too.
+pub spec fn prices_lead_to_facts(entry: Statement) -> Bool {
+  :group(group) = entry.requirement else return true
+  (priced_names(entry).size > 0 or not has_price(entry))
+    and group.unmet.count(part => not prices_lead_to_facts(part)) == 0
+}
+
+// The same rule, with each fact that could be changed in favor of the outcome made unknown.
+pub spec fn left_open(rule: Rule, outcome: Bool) -> Rule {
+  match rule {
+    :fact(fact) => if fact.cost is none or fact.truth == outcome {
+      rule
+    } else {
+      :fact(Fact { ..fact, truth: none })
+    }
+    :negated(inner) => :negated(left_open(inner, not outcome))
+    :group(quorum, parts) => :group(quorum, parts.map(part => left_open(part, outcome)))
+  }
+}
+
+// Whether the outcome could come to hang on this fact alone, with no fixed fact changed and none
+// undone that's already as it needs to be.
+pub spec fn could_help(name: Text, outcome: Bool, rule: Rule) -> Bool {
+  could_matter(name, left_open(rule, outcome))
+}
+
 // A line for the rule and its verdict, and under it the lines for its parts, one level deeper.
 pub spec fn outline_of(rule: Rule, depth: Int) -> [[u8]] {
   below = match rule {

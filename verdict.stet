@@ -6,7 +6,7 @@ pub module
 part rules, meaning, search, questions, statement, outline
 part proofs/verdicts, proofs/questions, proofs/answers, proofs/reversals
 part proofs/reasons, proofs/shapes, proofs/plans, proofs/costs, proofs/rivals, proofs/order
-part proofs/hopes, proofs/entries, proofs/standings
+part proofs/hopes, proofs/entries, proofs/standings, proofs/help
 
 // A rule that has been checked to use each condition once. Every answer relies on that, because it
 // lets each part of a group be worked out without looking at the others.
@@ -232,7 +232,17 @@ pub fn Assessment.statement_for(self, outcome: Bool) -> Statement? {
       or no_facts_could_give(outcome, @rule)
   }
 
+  // I'm told to give up only if the fixed facts bar the way, and never sent to pay for nothing.
+  claim (result?.standing == :ruled_out) == is_ruled_out(outcome, @rule)
+  claim if result is some(statement) {
+    prices_lead_to_facts(statement) and every name: Text {
+      priced_names(statement).has(name) == could_help(name, outcome, @rule)
+    }
+  }
+
   found = find_unmet(@rule, outcome)
+  proof no_cost_means_ruled_out(@rule, outcome)
+  proof prices_are_for_what_helps(found, @rule, outcome)
   proof statement_hides_nothing(found, @rule, outcome)
   found
 }
