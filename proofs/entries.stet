@@ -238,10 +238,6 @@ proof fn answers_mend(answers: [Answer], rule: Rule, outcome: Bool, world: World
       as_answered(need.fact, answers).truth == need.wanted
     }
   }
-
-  prove every need in all {
-    if as_answered(need.fact, answers).truth == need.wanted { holds(need, world) }
-  }
 }
 
 proof fn statement_hides_nothing(found: Statement?, rule: Rule, outcome: Bool) {

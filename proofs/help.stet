@@ -72,7 +72,6 @@ proof fn open_verdict(rule: Rule, outcome: Bool) {
           and if verdict_after(part, []) == outcome { lowest_cost(part, outcome, :hopeful) == 0 }
       } by {
         open_verdict(part, outcome)
-        met_rule_is_free(part, outcome, :hopeful)
       }
 
       open_group_verdict(quorum, parts, outcome)
@@ -199,7 +198,6 @@ proof fn open_rule_has_a_name(rule: Rule) {
     :fact(_) => {}
     :negated(inner) => open_rule_has_a_name(inner)
     :group(_, parts) => {
-      verdicts_add_up(parts)
       at = parts.find_where(part => verdict_after(part, []) is none) else return
       open_rule_has_a_name(parts[at])
     }
