@@ -2,8 +2,9 @@
 
 A Stet package for telling someone why they do or don't qualify. Give it a rule made of all, any,
 not and at-least groups, with each condition marked true, false or unknown. It gives you the verdict,
-the facts that settled it, the cheapest changes that would reverse it, and the questions that are
-still worth asking, including those that could lower the price.
+the facts that settled it, everything that stands in the way of another, the cheapest changes that
+would reverse it, and the questions that are still worth asking, including those that could lower
+the price.
 
 Add it to your program with `stet add PATH/TO/THIS/FOLDER local/verdict`.
 
@@ -34,6 +35,9 @@ fn main() {
     for answer in hope.answers { assessment.set(answer.name, ask(answer.name)) }
   }
 
+  // A reason gives one ground. Tell someone who's refused all of them.
+  if assessment.statement_for(true) is some(statement) { Console.print("{statement}") }
+
   if assessment.cheapest_way_to(true) is some(plan) {
     for change in plan.changes { Console.print("Change: {change.name}, for {change.cost}") }
   }
@@ -48,6 +52,11 @@ all of these: no
     all of these: no
       has filed a form: no
 Ask: is a citizen
+needs 2 of 2, has 1 (costs 1)
+  needs 1 of 2, has 0 (costs 1)
+    has a bond: needs yes, is no (costs 9000)
+    needs 2 of 2, has 1 (costs 1)
+      has filed a form: needs yes, is no (costs 1)
 Change: has filed a form, for 1
 ```
 demo/main.stet is a longer example, which says something for each kind of reversal.
@@ -63,6 +72,7 @@ can `match` on it to show it your own way.
 | `Assessment(rule)` | The checked rule. It fails with `RepeatedFact` if two facts have exactly the same name. |
 | `verdict()` | `true`, `false` or `unknown`. |
 | `reason()` | The rule pruned to the fewest facts that force the verdict, or none if the verdict is unknown. `facts()` lists them. |
+| `statement_for(outcome)` | A statement of all that stands in the way of `outcome`, or none if that's the verdict already. See [Statements](#statements). |
 | `reversal()` | `:possible(plan)`, `:depends_on(names)` if some fixed facts have to be known first, `:impossible` if the fixed facts rule it out, or `:undecided` if the verdict is unknown. A plan has `changes` and a `total_cost`. |
 | `cheapest_way_to(outcome)` | The cheapest plan that's sure to make the verdict `outcome`, whatever it is now, or none if no plan is sure to. There may be one once more is known. |
 | `hope_of(outcome)` | The cheapest way to make the verdict `outcome`, whatever it is now, if the unknowns turn out well. A hope has the `answers` that it counts on, each a `name` and a `truth`, the `changes` that would still be needed, and their `total_cost`. It's none if no hope costs less than the cheapest sure plan, or the outcome is ruled out. |
@@ -70,9 +80,10 @@ can `match` on it to show it your own way.
 | `set(name, truth)` | Nothing. It records an answer or a change, even to a fixed fact, and fails with `NoSuchFact` for a name that isn't there. |
 
 - A plan may pay to settle an unknown fact that isn't fixed. It never counts on one turning out well.
-- **Ask a hope's questions before you quote a price.** `set` the answers and call `hope_of` again,
-  until it returns none, since a hope needn't name every unknown that could lower the price. If
-  someone can't answer, stop there, or you'd get the same hope again. Any sure plan still stands.
+- **Ask a hope's questions before you quote a price,** in a plan or a statement. `set` the answers
+  and call `hope_of` again, until it returns none, since a hope needn't name every unknown that could
+  lower the price. If someone can't answer, stop there, or you'd get the same hope again. Any sure
+  plan still stands.
 - **Say something for each kind of reversal,** with a `match`. Having no plan needn't mean that it
   can't be done. If it's `:depends_on(names)`, ask about those, `set` the answers and call it again.
   `questions()` won't list them, since they can't change the verdict as it stands.
@@ -91,8 +102,44 @@ searches the rule each time, so 50,000 answers to a rule of 100,000 facts took 1
 many, build the rule again.
 
 The calls recurse, so nesting is limited by the stack: 200,000 levels worked in a Stet program, and
-500,000 panicked. Printing gives out sooner, since an outline grows with the square of the depth:
-20,000 levels took 2 GB. If strangers supply your rules, limit their depth as you read them.
+500,000 panicked. Printing gives out sooner, since an outline or a statement grows with the square of
+the depth: an outline of 20,000 levels took 2 GB. If strangers supply your rules, limit their depth
+as you read them.
+
+## Statements
+**Use a statement in place of a reason when someone will act on the answer,** as in a refusal letter.
+A reason is the shortest thing that justifies a verdict, so it suits a log or a grant. But it gives
+one ground, and may name something that can be mended while a fixed fact that it leaves out bars the
+way. Here the reason is "form signed" alone, and the statement shows that signing wouldn't help:
+```
+needs 4 of 4, has 1 (ruled out)
+  form signed: needs yes, is no (would not help)
+  fee paid: needs yes, is no (would not help)
+  needs 1 of 2, has 0 (ruled out)
+    citizen: needs yes, is no (ruled out)
+    settled: needs yes, is no (ruled out)
+```
+It has an entry for each fact and group that isn't met, whether it failed or is unknown, and leaves
+out one that's met with everything under it. It lists every option, so use a plan to say which to
+take. A negation has no entry. Under an odd number of them, a fact needs to be no, and a group that
+needed k of its n parts needs n − k + 1 of them, each negated. The statement for a no is the negated
+rule's for a yes.
+
+Each entry is a `Statement`, which you can print or walk. Its `requirement` is one of these:
+- `:fact(fact)`, with the exact `name`, the truth that's `needed` and the `truth` that it has.
+- `:group(group)`, with how many parts are `needed`, its `size`, its `met_count` and `unknown_count`,
+  and the entries for its `unmet` parts, in the rule's order.
+
+Its `standing` is the first of these that applies. The plan and the hope are those for that
+requirement alone, as if it were the whole rule.
+
+| Standing | It prints as | When |
+|-|-|-|
+| `:ruled_out` | `ruled out` | It has neither a sure plan nor a hope. |
+| `:would_not_help` | `would not help` | A requirement above it, at any distance, is ruled out. |
+| `:not_sure(h)` | `not sure, H at best` | It has no sure plan, and its hope costs `h`. |
+| `:costs_or_less(c, h)` | `costs C, or H at best` | Its cheapest sure plan costs `c`, and its hope costs `h`. |
+| `:costs(c)` | `costs C` | Its cheapest sure plan costs `c`, and it has no hope. |
 
 ## What's proved
 These hold for every call that returns, on a rule of any size. meaning.stet defines their terms.
@@ -126,6 +173,16 @@ These hold for every call that returns, on a rule of any size. meaning.stet defi
   - It's `:impossible` exactly when the known fixed facts force the verdict by themselves.
   - Otherwise `:depends_on` names exactly the unknown fixed facts that could decide whether it can
     be done. There's at least one, and they're listed once each, in the rule's order.
+- **Statements.** There's one exactly when the verdict isn't already the outcome.
+  - Its entries are just the unmet requirements with none that's met above them, in the rule's order
+    and shape. Each has its own name and truths, or its own counts.
+  - Each entry's standing is as in the table above, at the costs that `cheapest_way_to` and `hope_of`
+    give for that requirement alone. So the top agrees with the rule's plan and hope. It's ruled out
+    exactly when the known fixed facts force the other outcome by themselves.
+  - If every fact in it became what it needs to be, the outcome would be sure, unless no facts at all
+    could give it.
+  - A fact has a price exactly when the outcome could come to hang on it, with no fixed fact changed
+    and none undone that's already as it needs to be. A group with a price has such a fact under it.
 - **The questions** are exactly the unknown facts that decide the verdict for some values of the
   other unknowns, once each and in the rule's order. Answering them all is enough to settle it.
 - **`set`** changes the truth of the fact with exactly that name, and nothing else. It fails exactly
@@ -141,10 +198,11 @@ These hold for every call that returns, on a rule of any size. meaning.stet defi
   plain version of the search.
 - That asking until there's no hope comes to an end, at the price that knowing every fact would give.
 - That an outline keeps every visible character of any other name, and shows none of its controls.
+- How a statement prints, and that the one for a no is the negated rule's for a yes.
 - That a fact which is given no cost is fixed, and the wording of the two failures.
 - That calls return, and how fast. test/large.stet runs a rule with a million facts, and one with
-  5,000 levels. The stack's depth and the arithmetic on totals and depths are checked at run time,
-  and would panic sooner than give a wrong answer.
+  5,000 levels, or 50,000 for a statement. The stack's depth and the arithmetic on totals and depths
+  are checked at run time, and would panic sooner than give a wrong answer.
 
 A claim is only as right as its terms. So rules of up to six facts are also compared with a separate
 model that tries every combination.
