@@ -1,7 +1,11 @@
 # Notes
 
 ## Open questions about the spec
-None.
+Should rule 15 give way when the whole rule is ruled out? "Don't list what wouldn't help me" leaves
+out every entry that would not help, and doesn't name rule 15. But all of [veteran: no; service
+record: no, 15] would then list only "veteran", and being one wouldn't be enough. So rule 15 is kept:
+just where leaving those entries out would break it, the statement keeps them all. That never happens
+to someone who has a plan or a hope.
 
 ## Rules that must always hold
 1. I'm told yes or no only if no unknown fact could make it otherwise, and "unknown" only if it
@@ -31,6 +35,8 @@ None.
 16. The top of my statement agrees with my plan and my hope, and says "ruled out" only if the known
     fixed facts rule the outcome out.
 17. My statement never shows me a price for something that couldn't help me to the outcome.
+18. Leaving out what wouldn't help me never removes or changes a price.
+19. A route that's closed to me still shows the fixed facts that closed it.
 
 ## Other rules
 - The cheapest way to the verdict that a rule already has is a plan with no changes.
@@ -39,6 +45,8 @@ None.
 - The reason for a group that needs more parts than it has is "at least 1 of" no parts.
 - An outline or a printed statement shows each line break or other control in a name as a space, and
   drops any spaces at the name's start. Every call still takes and returns the exact name.
+- A closed route under an entry that would not help is left out with it, fixed facts and all, since
+  they aren't what closed the route above.
 - A statement counts a group's part as unknown if that part's verdict is, even if it's ruled out.
 - A rule that repeats a name can still be printed. Its outline treats each use as a separate fact,
   so "a or not a" shows as unknown if a is.
