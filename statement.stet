@@ -12,7 +12,8 @@ pub type Requirement = fact(FactNeeded) | group(PartsNeeded)
 pub data FactNeeded { name: Text, needed: Bool, truth: Truth }
 
 // A group needs `needed` of its `size` parts. `unmet` has an entry for each part that isn't met,
-// whether it failed or is unknown, in the rule's order.
+// whether it failed or is unknown, in the rule's order, unless it's left out because it wouldn't
+// help. The counts are of all the parts, shown or not.
 pub data PartsNeeded {
   needed: Int,
   size: Size,
@@ -135,5 +136,29 @@ fn withdraw_prices(edit entries: List<Statement>) {
 
     entry.standing = :would_not_help
     if edit entry.requirement is :group(group) { withdraw_prices(edit group.unmet) }
+  }
+}
+
+// Returns whether a statement's facts are enough for its outcome only with those that wouldn't
+// help. Without them, it would seem that the fixed facts were all that stood in the way.
+fn needs_unhelpful(whole: Statement) -> Bool {
+  whole.standing is :ruled_out
+    and not lists_enough(whole, with_unhelpful: false)
+    and lists_enough(whole, with_unhelpful: true)
+}
+
+// Returns whether a requirement would be met if the facts in its entry became what they need to be.
+fn lists_enough(entry: Statement, with_unhelpful: Bool) -> Bool {
+  if entry.standing is :would_not_help and not with_unhelpful { return false }
+  :group(group) = entry.requirement else return true
+  group.met_count + group.unmet.count(part => lists_enough(part, with_unhelpful)) >= group.needed
+}
+
+// Removes the entries that wouldn't help, at any depth, each with everything under it.
+// allow(deep-input): it goes only as deep as the rule that the caller built
+fn leave_out_unhelpful(edit entry: Statement) {
+  if edit entry.requirement is :group(group) {
+    group.unmet.retain(part => part.standing is not :would_not_help)
+    for edit part in group.unmet { leave_out_unhelpful(edit part) }
   }
 }

@@ -211,8 +211,9 @@ pub fn Assessment.reversal(self) -> Reversal {
 }
 
 // Returns all that stands in the way of `outcome`, where a reason gives just one ground. Returns
-// none if that's the verdict already. Before you show its prices, see whether `hope_of` has
-// questions that could lower them.
+// none if that's the verdict already. It leaves out what wouldn't help, unless the whole rule is
+// ruled out and would need some of that as well as other fixed facts. Before you show its prices,
+// see whether `hope_of` has questions that could lower them.
 pub fn Assessment.statement_for(self, outcome: Bool) -> Statement? {
   claim (result is none) == (@verdict() == outcome)
   claim if result is some(statement) { is_entry_for(statement, @rule, outcome, false) }
@@ -244,7 +245,9 @@ pub fn Assessment.statement_for(self, outcome: Bool) -> Statement? {
   proof no_cost_means_ruled_out(@rule, outcome)
   proof prices_are_for_what_helps(found, @rule, outcome)
   proof statement_hides_nothing(found, @rule, outcome)
-  found
+  var statement = try found
+  if not needs_unhelpful(statement) { leave_out_unhelpful(edit statement) }
+  statement
 }
 
 // So the costs in each entry are those that its requirement would be quoted, as a whole rule.

@@ -2,7 +2,7 @@
 // they must never do to the person who reads them.
 
 import verdict { Answer, Assessment, FactNeeded, PartsNeeded, Rule, Standing, Statement }
-import verdict { Requirement, negated }
+import verdict { Fact, Requirement, negated }
 import ./model { FactCount }
 
 type LargeFactCount = Int where 7 <= it <= 80
@@ -40,8 +40,8 @@ fn plain_standing(found: Findings, is_barred: Bool) -> Standing {
   }
 }
 
-// The statement for a yes. `is_negated` says whether the rule is under an odd number of nots, and
-// `is_barred` whether a requirement above it is ruled out.
+// The whole statement for a yes. `is_negated` says whether the rule is under an odd number of nots,
+// and `is_barred` whether a requirement above it is ruled out.
 fn plain_statement(
   rule: Rule,
   is_negated: Bool,
@@ -78,17 +78,43 @@ fn plain_statement(
   Statement { requirement, standing }
 }
 
+fn plain_shortened(entry: Statement) -> Statement? {
+  if entry.standing is :would_not_help { return none }
+  :group(group) = entry.requirement else return entry
+  unmet = group.unmet.filter_map(plain_shortened)
+  Statement { ..entry, requirement: :group(PartsNeeded { ..group, unmet }) }
+}
+
+fn with_truths(rule: Rule, truth_of: fn(Fact) -> Bool?) -> Rule {
+  match rule {
+    :fact(fact) => :fact(Fact { ..fact, truth: truth_of(fact) })
+    :negated(inner) => :negated(with_truths(inner, truth_of))
+    :group(quorum, parts) => :group(quorum, parts.map(part => with_truths(part, truth_of)))
+  }
+}
+
+// What wouldn't help is left out, unless that would keep something from the person who reads it.
+fn expected_statement(rule: Rule, look_at: fn(Rule) -> Findings) -> Statement? {
+  whole = try plain_statement(rule, false, false, look_at)
+  short = plain_shortened(whole) else panic("nothing is above the top")
+  listed = facts_needed(entries_in(short))
+  mended = with_truths(rule, fact => {
+    listed.first_where(need => need.name == fact.name)?.truth else fact.truth
+  })
+
+  is_impossible = look_at(with_truths(rule, _ => none)).verdict == false
+  if look_at(mended).verdict == true or is_impossible { short } else { whole }
+}
+
 test "each entry is what trying every combination gives" (seed: u64, size: FactCount) {
   for rule in model.random_rules(seed, size) {
-    expect Assessment(rule).statement_for(true)
-      == plain_statement(rule, false, false, by_trying_everything)
+    expect Assessment(rule).statement_for(true) == expected_statement(rule, by_trying_everything)
   }
 }
 
 test "each entry agrees with its own verdict, plan and hope" (seed: u64, size: LargeFactCount) {
   for rule in model.random_rules(seed, size) {
-    expect Assessment(rule).statement_for(true)
-      == plain_statement(rule, false, false, by_the_other_calls)
+    expect Assessment(rule).statement_for(true) == expected_statement(rule, by_the_other_calls)
   }
 }
 

@@ -119,7 +119,7 @@ test "a negation has no entry, and turns around what's under it" {
     """
 }
 
-test "each entry has its own standing, unless one anywhere above it is ruled out" {
+test "each entry has its own standing, and a group still counts the parts that are left out" {
   rule = any_of([
     fact("bond", false, cost: 9000),
     all_of([fact("citizen", unknown), fact("form", false, cost: 1)]),
@@ -134,8 +134,6 @@ test "each entry has its own standing, unless one anywhere above it is ruled out
         form: needs yes, is no (costs 1)
       needs 2 of 2, has 0, 1 unknown (ruled out)
         over 65: needs yes, is no (ruled out)
-        needs 1 of 1, has 0, 1 unknown (would not help)
-          pass: needs yes, is unknown (would not help)
     """
 }
 
@@ -151,7 +149,6 @@ test "a rule that's met has a statement for a no" {
       resident: needs no, is yes (costs 500)
       needs 3 of 3, has 1 (ruled out)
         employed: needs no, is yes (ruled out)
-        student: needs no, is yes (would not help)
     """
 }
 
@@ -180,10 +177,8 @@ test "an unknown verdict has a statement for each outcome" {
 }
 
 test "a group that needs more parts than it has is ruled out" {
-  expect printed(Assessment(at_least(3, [fact("a", true), fact("b", false, cost: 5)]))) == """
-    needs 3 of 2, has 1 (ruled out)
-      b: needs yes, is no (would not help)
-    """
+  expect printed(Assessment(at_least(3, [fact("a", true), fact("b", false, cost: 5)])))
+    == "needs 3 of 2, has 1 (ruled out)"
 
   expect printed(Assessment(any_of([]))) == "needs 1 of 0, has 0 (ruled out)"
   expect printed(Assessment(all_of([])), false) == "needs 1 of 0, has 0 (ruled out)"
@@ -196,4 +191,94 @@ test "a name prints on one line, and its entry keeps it exactly" {
   assessment = Assessment(negated(negated(fact("fee\npaid", unknown, cost: 0))))
   expect printed(assessment) == "fee paid: needs yes, is unknown (costs 0)"
   expect assessment.statement_for(true) == entry("fee\npaid", true, unknown, :costs(0))
+}
+
+fn veterans_route() -> Rule {
+  all_of([fact("veteran", false), fact("service record", false, cost: 15)])
+}
+
+test "a closed route shows only what closed it, until an answer opens it again" {
+  var assessment = Assessment(any_of([fact("fee", false, cost: 300), veterans_route()]))
+  expect printed(assessment) == """
+    needs 1 of 2, has 0 (costs 300)
+      fee: needs yes, is no (costs 300)
+      needs 2 of 2, has 0 (ruled out)
+        veteran: needs yes, is no (ruled out)
+    """
+
+  assessment.set("veteran", true)
+  expect printed(assessment) == """
+    needs 1 of 2, has 0 (costs 15)
+      fee: needs yes, is no (costs 300)
+      needs 2 of 2, has 1 (costs 15)
+        service record: needs yes, is no (costs 15)
+    """
+}
+
+test "a fixed fact that didn't close the route goes with its group" {
+  status = any_of([fact("citizen", false), fact("settled", false)])
+  papers = any_of([fact("born here", false), fact("permit", false, cost: 60)])
+  rule = any_of([fact("deposit", false, cost: 800), all_of([status, papers])])
+  expect printed(Assessment(rule)) == """
+    needs 1 of 2, has 0 (costs 800)
+      deposit: needs yes, is no (costs 800)
+      needs 2 of 2, has 0 (ruled out)
+        needs 1 of 2, has 0 (ruled out)
+          citizen: needs yes, is no (ruled out)
+          settled: needs yes, is no (ruled out)
+    """
+}
+
+test "the entries around a closed route keep their order and prices" {
+  rule = all_of([
+    fact("form", false, cost: 1),
+    at_least(2, [
+      fact("payslip", false, cost: 5),
+      negated(any_of([fact("convicted", true), fact("in debt", true, cost: 900)])),
+      fact("lease", false, cost: 400),
+    ]),
+  ])
+
+  expect printed(Assessment(rule)) == """
+    needs 2 of 2, has 0 (costs 406)
+      form: needs yes, is no (costs 1)
+      needs 2 of 3, has 0 (costs 405)
+        payslip: needs yes, is no (costs 5)
+        needs 2 of 2, has 0 (ruled out)
+          convicted: needs no, is yes (ruled out)
+        lease: needs yes, is no (costs 400)
+    """
+}
+
+test "a group may be left with no entries under it" {
+  too_few = at_least(3, [fact("a", true), fact("b", false, cost: 5)])
+  expect printed(Assessment(any_of([fact("fee", false, cost: 50), too_few]))) == """
+    needs 1 of 2, has 0 (costs 50)
+      fee: needs yes, is no (costs 50)
+      needs 3 of 2, has 1 (ruled out)
+    """
+}
+
+test "with every route closed, what wouldn't help goes if the fixed facts would be enough" {
+  expect printed(Assessment(any_of([fact("over 65", false), veterans_route()]))) == """
+    needs 1 of 2, has 0 (ruled out)
+      over 65: needs yes, is no (ruled out)
+      needs 2 of 2, has 0 (ruled out)
+        veteran: needs yes, is no (ruled out)
+    """
+}
+
+test "with every route closed, what wouldn't help stays if the fixed facts wouldn't be enough" {
+  expect printed(Assessment(veterans_route())) == """
+    needs 2 of 2, has 0 (ruled out)
+      veteran: needs yes, is no (ruled out)
+      service record: needs yes, is no (would not help)
+    """
+
+  rule = any_of([fact("employed", true), fact("retired", unknown)])
+  expect printed(Assessment(rule), false) == """
+    needs 2 of 2, has 0, 1 unknown (ruled out)
+      employed: needs no, is yes (ruled out)
+      retired: needs no, is unknown (would not help)
+    """
 }
