@@ -98,10 +98,22 @@ fn group_entry(needed: Int, size: Size, take unmet: List<Statement>) -> Statemen
   met_count = size - unmet.size
   if met_count >= needed { return none }
 
-  unknown_count = unmet.count(entry => entry.requirement.is_unknown())
+  // One pass gathers all three, since a wide group's time goes on reading its entries from memory.
+  var unknown_count = 0, sure = List<i128>(), at_best = List<i128>()
+  for at, entry in unmet {
+    invariant unknown_count == unmet[..at].count(done => is_shown_as_unknown(done))
+    invariant sure == unmet[..at].filter_map(done => done.standing.sure_cost())
+    invariant at_best == unmet[..at].filter_map(done => done.standing.cost_at_best())
+
+    if entry.requirement.is_unknown() { unknown_count += 1 }
+    if entry.standing.sure_cost() is some(cost) { sure.push(cost) }
+    if entry.standing.cost_at_best() is some(cost) { at_best.push(cost) }
+  }
+
+  proof missing_costs_drop_out(unmet, needed - met_count)
   standing = standing_from(
-    total_of_lowest(unmet.map(entry => entry.standing.sure_cost()), needed - met_count),
-    total_of_lowest(unmet.map(entry => entry.standing.cost_at_best()), needed - met_count),
+    total_of_lowest(sure, needed - met_count),
+    total_of_lowest(at_best, needed - met_count),
   )
 
   if standing is :ruled_out { withdraw_prices(edit unmet) }
@@ -112,16 +124,15 @@ fn group_entry(needed: Int, size: Size, take unmet: List<Statement>) -> Statemen
   }
 }
 
-// Returns none if fewer than `count` have a cost.
-fn total_of_lowest(costs: [i128?], count: Int) -> i128? {
+// Returns none if there are fewer than `count` costs.
+fn total_of_lowest(take costs: List<i128>, count: Int) -> i128? {
   require count > 0
-  claim result == least_total(costs, count)
+  claim result == least_total(all_present(old costs), count)
 
-  var ranked = costs.filter_map(cost => cost)
-  if ranked.size < count { return none }
-  ranked.sort()
-  proof lowest_come_first(costs, ranked, count)
-  ranked[..count].sum()
+  if costs.size < count { return none }
+  costs.sort()
+  proof lowest_come_first(old costs, costs, count)
+  costs[..count].sum()
 }
 
 // Marks these entries, and all those under them, as being under one that's ruled out.
@@ -142,23 +153,40 @@ fn withdraw_prices(edit entries: List<Statement>) {
 // Returns whether a statement's facts are enough for its outcome only with those that wouldn't
 // help. Without them, it would seem that the fixed facts were all that stood in the way.
 fn needs_unhelpful(whole: Statement) -> Bool {
-  whole.standing is :ruled_out
-    and not lists_enough(whole, with_unhelpful: false)
-    and lists_enough(whole, with_unhelpful: true)
+  whole.standing is :ruled_out and remedy(whole) is :unhelpful_too
 }
 
-// Returns whether a requirement would be met if the facts in its entry became what they need to be.
-fn lists_enough(entry: Statement, with_unhelpful: Bool) -> Bool {
-  if entry.standing is :would_not_help and not with_unhelpful { return false }
-  :group(group) = entry.requirement else return true
-  group.met_count + group.unmet.count(part => lists_enough(part, with_unhelpful)) >= group.needed
+// Which of an entry's facts would have to become what they need to be, for it to be met.
+type Remedy = helpful_only | unhelpful_too | no_facts
+
+fn remedy(entry: Statement) -> Remedy {
+  // An entry that wouldn't help could be met, so there's no need to look under it.
+  if entry.standing is :would_not_help { return :unhelpful_too }
+  :group(group) = entry.requirement else return :helpful_only
+
+  var by_helpful = 0, by_all = 0
+  for part in group.unmet {
+    found = remedy(part)
+    if found is :helpful_only { by_helpful += 1 }
+    if found is not :no_facts { by_all += 1 }
+  }
+
+  short = group.needed - group.met_count
+  if by_helpful >= short { return :helpful_only }
+  if by_all >= short { :unhelpful_too } else { :no_facts }
 }
 
 // Removes the entries that wouldn't help, at any depth, each with everything under it.
 // allow(deep-input): it goes only as deep as the rule that the caller built
 fn leave_out_unhelpful(edit entry: Statement) {
+  claim terminates
+
+  is_closed = entry.standing is :ruled_out
   if edit entry.requirement is :group(group) {
-    group.unmet.retain(part => part.standing is not :would_not_help)
+    if is_closed {
+      group.unmet.retain(part => part.standing is not :would_not_help)
+    }
+
     for edit part in group.unmet { leave_out_unhelpful(edit part) }
   }
 }

@@ -57,15 +57,29 @@ proof fn cutoff_gives_least_total(costs: [Int?], count: Int, cutoff: Int) {
   }
 }
 
-proof fn only_present_costs_count(costs: [i128?], cutoff: Int) {
-  spec present = costs.filter_map(cost => cost)
-  claim present.count(cost => cost < cutoff)
-    == costs.count(each => each is some(cost) and cost < cutoff)
-  claim present.count(cost => cost <= cutoff)
-    == costs.count(each => each is some(cost) and cost <= cutoff)
-  claim present.sum(cost => max(cutoff - cost, 0)) == savings(costs, cutoff)
+spec fn all_present(costs: [i128]) -> [Int?] { costs.map(cost => some(cost)) }
 
-  if costs.size > 0 { only_present_costs_count(costs[..costs.size - 1], cutoff) }
+proof fn missing_costs_drop_out(entries: [Statement], count: Int) {
+  claim least_total(entries.map(entry => entry.standing.sure_cost()), count)
+    == least_total(all_present(entries.filter_map(entry => entry.standing.sure_cost())), count)
+  claim least_total(entries.map(entry => entry.standing.cost_at_best()), count)
+    == least_total(all_present(entries.filter_map(entry => entry.standing.cost_at_best())), count)
+
+  if entries.size > 0 and count > 0 {
+    missing_costs_drop_out(entries[..entries.size - 1], count)
+    missing_costs_drop_out(entries[..entries.size - 1], count - 1)
+  }
+}
+
+proof fn present_costs_count(costs: [i128], cutoff: Int) {
+  spec all = all_present(costs)
+  claim costs.count(cost => cost < cutoff)
+    == all.count(each => each is some(cost) and cost < cutoff)
+  claim costs.count(cost => cost <= cutoff)
+    == all.count(each => each is some(cost) and cost <= cutoff)
+  claim costs.sum(cost => max(cutoff - cost, 0)) == savings(all, cutoff)
+
+  if costs.size > 0 { present_costs_count(costs[..costs.size - 1], cutoff) }
 }
 
 proof fn first_costs_add_up(ranked: [i128], count: Int, cutoff: Int) {
@@ -82,18 +96,18 @@ proof fn first_costs_add_up(ranked: [i128], count: Int, cutoff: Int) {
   }
 }
 
-proof fn lowest_come_first(costs: [i128?], ranked: [i128], count: Int) {
-  require is_permutation(ranked, costs.filter_map(cost => cost)), 1 <= count <= ranked.size
+proof fn lowest_come_first(costs: [i128], ranked: [i128], count: Int) {
+  require is_permutation(ranked, costs), 1 <= count <= ranked.size
   require every i in 0..ranked.size {
     every j in 0..i { ranked[j] <= ranked[i] }
   }
 
-  claim least_total(costs, count) == ranked[..count].sum()
+  claim least_total(all_present(costs), count) == ranked[..count].sum()
 
   spec cutoff = ranked[count - 1]
   first_costs_add_up(ranked, count, cutoff)
-  only_present_costs_count(costs, cutoff)
-  cutoff_gives_least_total(costs, count, cutoff)
+  present_costs_count(costs, cutoff)
+  cutoff_gives_least_total(all_present(costs), count, cutoff)
 }
 
 proof fn kept_costs_add_up(options: [Pruning?], is_kept: [Bool], costs: [Int?], cutoff: Int) {
