@@ -342,8 +342,31 @@ pub spec fn could_open_a_way(name: Text, outcome: Bool, rule: Rule) -> Bool {
   any world: World { way_hangs_on(name, outcome, rule, world) }
 }
 
-// Whether the rule doesn't have the outcome, and this is its entry. `is_barred` says whether a
-// requirement above it is ruled out.
+// Whether the statement is the whole one less what wouldn't help, or else the whole one, just where
+// the shorter would hide something.
+pub spec fn is_cut_from(statement: Statement, whole: Statement, rule: Rule, outcome: Bool) -> Bool {
+  is_entry_for(whole, rule, outcome, false)
+    and statement
+      == if hides_nothing(shortened(whole), rule, outcome) { shortened(whole) } else { whole }
+}
+
+// The same entry, less those under it that would not help, each with everything under it.
+pub spec fn shortened(entry: Statement) -> Statement {
+  :group(group) = entry.requirement else return entry
+  unmet = group.unmet.map(part => shortened(part)).filter(part => is_worth_listing(part))
+  Statement { ..entry, requirement: :group(PartsNeeded { ..group, unmet }) }
+}
+
+pub spec fn is_worth_listing(entry: Statement) -> Bool { entry.standing is not :would_not_help }
+
+// Whether the outcome would be sure if every fact in the statement became what it needs to be,
+// unless no facts at all could give it.
+pub spec fn hides_nothing(statement: Statement, rule: Rule, outcome: Bool) -> Bool {
+  is_sure_after(facts_needed(statement), [], rule, outcome) or no_facts_could_give(outcome, rule)
+}
+
+// Whether the rule doesn't have the outcome, and this is its whole entry, with nothing left out.
+// `is_barred` says whether a requirement above it is ruled out.
 pub spec fn is_entry_for(entry: Statement, rule: Rule, outcome: Bool, is_barred: Bool) -> Bool {
   verdict_after(rule, []) != outcome
     and is_standing(entry.standing, plan_cost(rule, outcome), hope_cost(rule, outcome), is_barred)

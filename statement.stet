@@ -160,12 +160,17 @@ fn needs_unhelpful(whole: Statement) -> Bool {
 type Remedy = helpful_only | unhelpful_too | no_facts
 
 fn remedy(entry: Statement) -> Remedy {
+  claim result == remedy_of(entry)
+
   // An entry that wouldn't help could be met, so there's no need to look under it.
   if entry.standing is :would_not_help { return :unhelpful_too }
   :group(group) = entry.requirement else return :helpful_only
 
   var by_helpful = 0, by_all = 0
-  for part in group.unmet {
+  for at, part in group.unmet {
+    invariant by_helpful == group.unmet[..at].count(done => remedy_of(done) is :helpful_only)
+    invariant by_all == group.unmet[..at].count(done => remedy_of(done) is not :no_facts)
+
     found = remedy(part)
     if found is :helpful_only { by_helpful += 1 }
     if found is not :no_facts { by_all += 1 }
@@ -180,13 +185,33 @@ fn remedy(entry: Statement) -> Remedy {
 // allow(deep-input): it goes only as deep as the rule that the caller built
 fn leave_out_unhelpful(edit entry: Statement) {
   claim terminates
+  claim entry == shortened(old entry)
 
-  is_closed = entry.standing is :ruled_out
-  if edit entry.requirement is :group(group) {
-    if is_closed {
-      group.unmet.retain(part => part.standing is not :would_not_help)
+  if edit entry.requirement is :group(group) { leave_out_among(edit group.unmet) }
+}
+
+// Most groups have none to remove, and are spared a second pass over their entries.
+// allow(deep-input): it goes only as deep as the rule that the caller built
+fn leave_out_among(edit entries: List<Statement>) {
+  claim terminates
+  claim entries
+    == (old entries).map(entry => shortened(entry)).filter(entry => is_worth_listing(entry))
+
+  var has_unhelpful = false
+  for at, edit entry in entries {
+    invariant has_unhelpful == (old entries)[..at].any(done => not is_worth_listing(done))
+    invariant entries
+      == (old entries)[..at].map(done => shortened_if_kept(done)) + (old entries)[at..]
+
+    if entry.standing is :would_not_help {
+      has_unhelpful = true
+    } else {
+      leave_out_unhelpful(edit entry)
     }
+  }
 
-    for edit part in group.unmet { leave_out_unhelpful(edit part) }
+  proof dropped_entries_need_no_shortening(old entries)
+  if has_unhelpful {
+    entries.retain(entry => entry.standing is not :would_not_help)
   }
 }

@@ -6,7 +6,7 @@ pub module
 part rules, meaning, search, questions, statement, outline
 part proofs/verdicts, proofs/questions, proofs/answers, proofs/reversals
 part proofs/reasons, proofs/shapes, proofs/plans, proofs/costs, proofs/rivals, proofs/order
-part proofs/hopes, proofs/entries, proofs/standings, proofs/help
+part proofs/hopes, proofs/entries, proofs/standings, proofs/help, proofs/shortening
 
 // A rule that has been checked to use each condition once. Every answer relies on that, because it
 // lets each part of a group be worked out without looking at the others.
@@ -216,7 +216,9 @@ pub fn Assessment.reversal(self) -> Reversal {
 // see whether `hope_of` has questions that could lower them.
 pub fn Assessment.statement_for(self, outcome: Bool) -> Statement? {
   claim (result is none) == (@verdict() == outcome)
-  claim if result is some(statement) { is_entry_for(statement, @rule, outcome, false) }
+  claim if result is some(statement) {
+    any whole: Statement { is_cut_from(statement, whole, @rule, outcome) }
+  }
 
   claim if result is some(statement) {
     is_standing(
@@ -228,10 +230,7 @@ pub fn Assessment.statement_for(self, outcome: Bool) -> Statement? {
   }
 
   // Nothing is kept from me.
-  claim if result is some(statement) {
-    is_sure_after(facts_needed(statement), [], @rule, outcome)
-      or no_facts_could_give(outcome, @rule)
-  }
+  claim if result is some(statement) { hides_nothing(statement, @rule, outcome) }
 
   // I'm told to give up only if the fixed facts bar the way, and never sent to pay for nothing.
   claim (result?.standing == :ruled_out) == is_ruled_out(outcome, @rule)
@@ -246,7 +245,11 @@ pub fn Assessment.statement_for(self, outcome: Bool) -> Statement? {
   proof prices_are_for_what_helps(found, @rule, outcome)
   proof statement_hides_nothing(found, @rule, outcome)
   var statement = try found
+  spec whole = statement
+  proof remedy_tells_what_would_be_hidden(whole, @rule, outcome)
+  proof shortening_keeps_prices(whole, @rule, outcome, false)
   if not needs_unhelpful(statement) { leave_out_unhelpful(edit statement) }
+  prove is_cut_from(statement, whole, @rule, outcome)
   statement
 }
 

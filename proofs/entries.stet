@@ -1,4 +1,4 @@
-// Why a statement has an entry for each unmet requirement, and so leaves nothing out.
+// Why a whole statement has an entry for each unmet requirement, and so leaves nothing out.
 
 part of verdict
 
@@ -243,9 +243,7 @@ proof fn answers_mend(answers: [Answer], rule: Rule, outcome: Bool, world: World
 proof fn statement_hides_nothing(found: Statement?, rule: Rule, outcome: Bool) {
   require names_differ(facts_in(rule))
   require if found is some(entry) { is_entry_for(entry, rule, outcome, false) }
-  claim if found is some(entry) {
-    is_sure_after(facts_needed(entry), [], rule, outcome) or no_facts_could_give(outcome, rule)
-  }
+  claim if found is some(entry) { hides_nothing(entry, rule, outcome) }
 
   entry = found else return
   spec answers = facts_needed(entry)
