@@ -463,6 +463,29 @@ pub spec fn prices_lead_to_facts(entry: Statement) -> Bool {
     and group.unmet.count(part => not prices_lead_to_facts(part)) == 0
 }
 
+// The entries that have a price, at any depth and in order, each without those under it.
+pub spec fn priced_lines(entry: Statement) -> [Statement] {
+  :group(group) = entry.requirement else return if has_price(entry) { [entry] } else { [] }
+  line = Statement { ..entry, requirement: :group(PartsNeeded { ..group, unmet: [] }) }
+  (if has_price(entry) { [line] } else { [] }) + group.unmet.flat_map(part => priced_lines(part))
+}
+
+// Whether each entry that's ruled out, at any depth, shows why. A fact is one of these that's fixed
+// and known to be wrong. A group lists so many parts that are ruled out that the rest are too few.
+pub spec fn shows_what_closed_it(entry: Statement, facts: [Fact]) -> Bool {
+  is_closed = entry.standing is :ruled_out
+  match entry.requirement {
+    :fact(shown) => not is_closed or facts.any(fact => {
+      fact.name == shown.name and fact.cost is none and fact.truth == (not shown.needed)
+    })
+    :group(group) => {
+      left = group.size - group.unmet.count(part => part.standing is :ruled_out)
+      (not is_closed or left < group.needed)
+        and group.unmet.count(part => not shows_what_closed_it(part, facts)) == 0
+    }
+  }
+}
+
 // The same rule, with each fact that could be changed in favor of the outcome made unknown.
 pub spec fn left_open(rule: Rule, outcome: Bool) -> Rule {
   match rule {

@@ -7,6 +7,7 @@ part rules, meaning, search, questions, statement, outline
 part proofs/verdicts, proofs/questions, proofs/answers, proofs/reversals
 part proofs/reasons, proofs/shapes, proofs/plans, proofs/costs, proofs/rivals, proofs/order
 part proofs/hopes, proofs/entries, proofs/standings, proofs/help, proofs/shortening
+part proofs/routes
 
 // A rule that has been checked to use each condition once. Every answer relies on that, because it
 // lets each part of a group be worked out without looking at the others.
@@ -217,7 +218,10 @@ pub fn Assessment.reversal(self) -> Reversal {
 pub fn Assessment.statement_for(self, outcome: Bool) -> Statement? {
   claim (result is none) == (@verdict() == outcome)
   claim if result is some(statement) {
-    any whole: Statement { is_cut_from(statement, whole, @rule, outcome) }
+    any whole: Statement {
+      is_cut_from(statement, whole, @rule, outcome)
+        and priced_lines(statement) == priced_lines(whole)
+    }
   }
 
   claim if result is some(statement) {
@@ -231,6 +235,7 @@ pub fn Assessment.statement_for(self, outcome: Bool) -> Statement? {
 
   // Nothing is kept from me.
   claim if result is some(statement) { hides_nothing(statement, @rule, outcome) }
+  claim if result is some(statement) { shows_what_closed_it(statement, facts_in(@rule)) }
 
   // I'm told to give up only if the fixed facts bar the way, and never sent to pay for nothing.
   claim (result?.standing == :ruled_out) == is_ruled_out(outcome, @rule)
@@ -248,6 +253,7 @@ pub fn Assessment.statement_for(self, outcome: Bool) -> Statement? {
   spec whole = statement
   proof remedy_tells_what_would_be_hidden(whole, @rule, outcome)
   proof shortening_keeps_prices(whole, @rule, outcome, false)
+  proof closed_routes_show_why(whole, @rule, outcome, false, facts_in(@rule))
   if not needs_unhelpful(statement) { leave_out_unhelpful(edit statement) }
   prove is_cut_from(statement, whole, @rule, outcome)
   statement

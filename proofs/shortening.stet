@@ -24,6 +24,8 @@ proof fn shortening_keeps_prices(entry: Statement, rule: Rule, outcome: Bool, is
   require is_entry_for(entry, rule, outcome, is_barred)
   claim priced_names(shortened(entry)) == priced_names(entry)
   claim prices_lead_to_facts(shortened(entry))
+  claim priced_lines(shortened(entry)) == priced_lines(entry)
+  claim if is_barred { priced_lines(entry).size == 0 }
 
   priced_names_are_open(entry, rule, outcome, is_barred)
   if rule is :negated(inner) {
@@ -45,6 +47,9 @@ proof fn shortened_parts_keep_prices(
   claim all_shortened(entries).flat_map(entry => priced_names(entry))
     == entries.flat_map(entry => priced_names(entry))
   claim every entry in all_shortened(entries) { prices_lead_to_facts(entry) }
+  claim all_shortened(entries).flat_map(entry => priced_lines(entry))
+    == entries.flat_map(entry => priced_lines(entry))
+  claim if is_barred { entries.flat_map(entry => priced_lines(entry)).size == 0 }
 
   if end == 0 { return }
   if verdict_after(parts[end - 1], []) == outcome {

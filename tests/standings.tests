@@ -177,3 +177,42 @@ test "I'm only shown a price for what could help" (seed: u64, size: FactCount, o
     }
   }
 }
+
+// The line that each entry with a price prints as, in order.
+fn priced_lines(statement: Statement) -> List<Text> {
+  entries_in(statement).filter(has_price).map(entry => "{entry}".lines()[0])
+}
+
+test "every price in my whole statement is still there" (seed: u64, size: LargeFactCount) {
+  for rule in model.random_rules(seed, size) {
+    expect Assessment(rule).statement_for(true).map(priced_lines)
+      == plain_statement(rule, false, false, by_the_other_calls).map(priced_lines)
+  }
+}
+
+// The parts that could each give a rule the outcome alone, taken as a yes, and so on down.
+fn routes_in(rule: Rule, outcome: Bool) -> List<Rule> {
+  var routes: List<Rule> = [if outcome { rule } else { negated(rule) }]
+  match rule {
+    :negated(inner) => routes += routes_in(inner, not outcome)
+    :group(:any, parts) if outcome => routes += parts.flat_map(part => routes_in(part, true))
+    :group(:all, parts) if not outcome => routes += parts.flat_map(part => routes_in(part, false))
+    else => {}
+  }
+
+  routes
+}
+
+test "a closed route shows fixed facts that close it" (seed: u64, size: FactCount, outcome: Bool) {
+  for rule in model.random_rules(seed, size) {
+    statement = Assessment(rule).statement_for(outcome) else continue
+    listed = facts_needed(entries_in(statement)).map(need => need.name)
+    for route in routes_in(rule, outcome) {
+      facts = model.facts_in(route)
+      fixed = facts.filter(fact => fact.cost is none)
+      shown = fixed.filter(fact => listed.has(fact.name))
+      expect (model.forced_outcome(route, model.knowing_only(facts, shown)) == false)
+        == (model.forced_outcome(route, model.knowing_only(facts, fixed)) == false)
+    }
+  }
+}
