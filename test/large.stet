@@ -103,8 +103,35 @@ fn try_deep_statements(depth: Size) {
   )
 }
 
+// Each route is closed by one fixed fact, so the rest of it goes, however wide or deep it is.
+fn try_closed_routes(size: Size, depth: Size) {
+  fee = fact("fee", false, cost: 300)
+  routes = List.filled_by(size / 2, i => all_of([fact("bar{i}", false), fact("f{i}", false, 1)]))
+  check(
+    "many closed routes",
+    Assessment(any_of(routes + [fee])).statement_for(true) is some(top)
+      and top.standing == :costs(300)
+      and "{top}".lines().size == size + 2,
+  )
+
+  deep_route = all_of([chain(depth, unknown), fact("bar", false)])
+  check(
+    "a deep closed route",
+    Assessment(any_of([deep_route, fee])).statement_for(true) is some(top)
+      and "{top}".lines().size == 4,
+  )
+
+  // With no other route, the fixed fact wouldn't be enough, so nothing goes.
+  only_route = all_of(List.filled_by(size, i => fact("f{i}", false, if i > 0 { 1 } else { none })))
+  check(
+    "a wide route that's the only one",
+    Assessment(only_route).statement_for(true) is some(top) and "{top}".lines().size == size + 1,
+  )
+}
+
 fn main() {
   try_wide_rule(1_000_000)
   try_deep_rule(5_000)
   try_deep_statements(50_000)
+  try_closed_routes(1_000_000, 50_000)
 }
