@@ -110,7 +110,28 @@ as you read them.
 **Use a statement in place of a reason when someone will act on the answer,** as in a refusal letter.
 A reason is the shortest thing that justifies a verdict, so it suits a log or a grant. But it gives
 one ground, and may name something that can be mended while a fixed fact that it leaves out bars the
-way. Here the reason is "form signed" alone, and the statement shows that signing wouldn't help:
+way. Here someone can qualify by paying a fee, or as a veteran with a service record:
+```
+needs 1 of 2, has 0 (costs 300)
+  fee: needs yes, is no (costs 300)
+  needs 2 of 2, has 0 (ruled out)
+    veteran: needs yes, is no (ruled out)
+```
+A statement has an entry for each fact and group that isn't met, whether it failed or is unknown. It
+lists every option that's open, so use a plan to say which to take. A negation has no entry. Under an
+odd number of them, a fact needs to be no, and a group that needed k of its n parts needs n − k + 1
+of them, each negated. The statement for a no is the negated rule's for a yes.
+
+**It leaves out what's met, and what would not help,** each with everything under it. So a closed
+route shows only the fixed facts that closed it. Above, the missing service record isn't listed, and
+it comes back if "veteran" is `set` to true. A group's counts are of all its parts, shown or not, and
+it may have no entries under it.
+
+**There's one exception, so that nothing is kept from you.** If the whole rule is ruled out, and the
+fixed facts that would be left wouldn't be enough for an outcome that other facts could give, every
+entry that would not help stays. That never happens to someone who has a plan or a hope. Here the
+reason is "form signed" alone. The statement shows that signing wouldn't help, and that being a
+citizen wouldn't be enough:
 ```
 needs 4 of 4, has 1 (ruled out)
   form signed: needs yes, is no (would not help)
@@ -119,16 +140,11 @@ needs 4 of 4, has 1 (ruled out)
     citizen: needs yes, is no (ruled out)
     settled: needs yes, is no (ruled out)
 ```
-It has an entry for each fact and group that isn't met, whether it failed or is unknown, and leaves
-out one that's met with everything under it. It lists every option, so use a plan to say which to
-take. A negation has no entry. Under an odd number of them, a fact needs to be no, and a group that
-needed k of its n parts needs n − k + 1 of them, each negated. The statement for a no is the negated
-rule's for a yes.
 
 Each entry is a `Statement`, which you can print or walk. Its `requirement` is one of these:
 - `:fact(fact)`, with the exact `name`, the truth that's `needed` and the `truth` that it has.
 - `:group(group)`, with how many parts are `needed`, its `size`, its `met_count` and `unknown_count`,
-  and the entries for its `unmet` parts, in the rule's order.
+  and the entries for those of its `unmet` parts that are listed, in the rule's order.
 
 Its `standing` is the first of these that applies. The plan and the hope are those for that
 requirement alone, as if it were the whole rule.
@@ -136,7 +152,7 @@ requirement alone, as if it were the whole rule.
 | Standing | It prints as | When |
 |-|-|-|
 | `:ruled_out` | `ruled out` | It has neither a sure plan nor a hope. |
-| `:would_not_help` | `would not help` | A requirement above it, at any distance, is ruled out. |
+| `:would_not_help` | `would not help` | A requirement above it, at any distance, is ruled out. It's only listed in the exception above. |
 | `:not_sure(h)` | `not sure, H at best` | It has no sure plan, and its hope costs `h`. |
 | `:costs_or_less(c, h)` | `costs C, or H at best` | Its cheapest sure plan costs `c`, and its hope costs `h`. |
 | `:costs(c)` | `costs C` | Its cheapest sure plan costs `c`, and it has no hope. |
@@ -175,12 +191,16 @@ These hold for every call that returns, on a rule of any size. meaning.stet defi
     be done. There's at least one, and they're listed once each, in the rule's order.
 - **Statements.** There's one exactly when the verdict isn't already the outcome.
   - Its entries are just the unmet requirements with none that's met above them, in the rule's order
-    and shape. Each has its own name and truths, or its own counts.
+    and shape, less those that would not help and everything under those. Each has its own name and
+    truths, or the counts of all its own parts.
   - Each entry's standing is as in the table above, at the costs that `cheapest_way_to` and `hope_of`
     give for that requirement alone. So the top agrees with the rule's plan and hope. It's ruled out
     exactly when the known fixed facts force the other outcome by themselves.
   - If every fact in it became what it needs to be, the outcome would be sure, unless no facts at all
-    could give it.
+    could give it. What would not help is kept exactly when leaving it out would make that false.
+  - Leaving it out removes or changes no entry that has a price.
+  - Each fact that's shown as ruled out is fixed, and known not to be what it needs to be. Each such
+    group lists so many parts that are ruled out that the rest are too few to meet it.
   - A fact has a price exactly when the outcome could come to hang on it, with no fixed fact changed
     and none undone that's already as it needs to be. A group with a price has such a fact under it.
 - **The questions** are exactly the unknown facts that decide the verdict for some values of the
