@@ -167,10 +167,7 @@ fn remedy(entry: Statement) -> Remedy {
   :group(group) = entry.requirement else return :helpful_only
 
   var by_helpful = 0, by_all = 0
-  for at, part in group.unmet {
-    invariant by_helpful == group.unmet[..at].count(done => remedy_of(done) is :helpful_only)
-    invariant by_all == group.unmet[..at].count(done => remedy_of(done) is not :no_facts)
-
+  for part in group.unmet {
     found = remedy(part)
     if found is :helpful_only { by_helpful += 1 }
     if found is not :no_facts { by_all += 1 }

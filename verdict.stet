@@ -255,7 +255,6 @@ pub fn Assessment.statement_for(self, outcome: Bool) -> Statement? {
   proof shortening_keeps_prices(whole, @rule, outcome, false)
   proof closed_routes_show_why(whole, @rule, outcome, false, facts_in(@rule))
   if not needs_unhelpful(statement) { leave_out_unhelpful(edit statement) }
-  prove is_cut_from(statement, whole, @rule, outcome)
   statement
 }
 

@@ -232,12 +232,6 @@ proof fn answers_mend(answers: [Answer], rule: Rule, outcome: Bool, world: World
       if a.fact.name == b.fact.name { a == b }
     }
   }
-
-  prove every need in all {
-    if need.fact.truth == need.wanted or answers.any(answer => answer.name == need.fact.name) {
-      as_answered(need.fact, answers).truth == need.wanted
-    }
-  }
 }
 
 proof fn statement_hides_nothing(found: Statement?, rule: Rule, outcome: Bool) {

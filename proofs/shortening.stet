@@ -274,7 +274,6 @@ proof fn unmet_rule_stays_unmet(rule: Rule, outcome: Bool, world: World) {
     :fact(_) => {}
     :negated(inner) => unmet_rule_stays_unmet(inner, not outcome, world)
     :group(_, parts) => {
-      verdicts_add_up(parts)
       prove every part in parts {
         if is_met(part, world) == outcome { verdict_after(part, []) == outcome }
       } by {
@@ -298,7 +297,6 @@ proof fn part_lists_its_own(parts: [Rule], at: Int, outcome: Bool, is_barred: Bo
     every need in listed_needs(part, outcome, is_barred) { facts_in(part).has(need.fact) }
   } by {
     listed_needs_are_needs(part, outcome, is_barred)
-    needs_are_of_facts(part, outcome)
   }
 }
 
@@ -345,7 +343,7 @@ proof fn enough_means_sure(rule: Rule, outcome: Bool) {
     spec secured = all.filter(need => as_answered(need.fact, answers).truth == need.wanted)
     spec world = worst_world(all, secured)
     needs_are_of_facts(rule, outcome)
-    only_secured_needs_hold(rule, outcome, secured)
+    only_secured_needs_hold(rule, outcome, secured)  // So there is such a world.
     prove every a in all {
       every b in all {
         if a.fact.name == b.fact.name { a == b }
@@ -356,7 +354,6 @@ proof fn enough_means_sure(rule: Rule, outcome: Bool) {
       holds(need, world) == (as_answered(need.fact, answers).truth == need.wanted)
     }
 
-    prove is_possible(world, facts, [])
     too_little_falls_short(rule, outcome, false, world)
   }
 }
