@@ -158,23 +158,24 @@ requirement alone, as if it were the whole rule.
 | `:costs(c)` | `costs C` | Its cheapest sure plan costs `c`, and it has no hope. |
 
 ## What's proved
-These hold for every call that returns, on a rule of any size. meaning.stet defines their terms.
+These hold for every call that returns, on a rule of any size. Some facts *force* an outcome, or make
+it *sure*, if the rule has that outcome whatever the other facts are. meaning.stet defines the terms.
 - **Building.** Each builder keeps the facts that it's given, and means what its name says.
 - **Repeats.** A rule is accepted exactly when no name appears twice in it. A refusal names the first
   fact that repeats an earlier one.
 - **The verdict** is true or false exactly when it would be so however the unknown facts turned out.
 - **Reasons.** Every known verdict has one.
-  - Its facts are known facts of the rule, and force that verdict on both the rule and the pruned
-    rule, whatever the other facts are. No fewer of the rule's facts would force it on the rule.
+  - Its facts are known facts of the rule, and they force that verdict. No fewer facts would.
   - It's the rule with parts left out, and nothing added or moved. Each group keeps just as many
     parts as it needs, and its kind and count, except that a failed at-least group says "at least 1".
-  - However the facts were, if they gave the pruned rule that verdict, they'd give it to the rule.
+  - Read as a rule itself, it has the same verdict. Any other facts that gave it that verdict would
+    give the whole rule that verdict too.
 - **Plans.** A plan's changes bring its outcome about, however the remaining unknowns turn out.
   - None is to a fixed fact, each is listed at its fact's cost, and the total is their sum.
   - Each alters its fact, and without it the outcome wouldn't be sure, even if it's free. They're in
     the rule's order, with no fact listed twice.
-  - No changes that are sure to bring that outcome about cost less, or cost the same and are fewer.
-    If no plan is returned, no changes are sure to. Learning an unknown may reveal a cheaper plan.
+  - No other sure plan costs less, or costs the same and has fewer changes. If none is returned,
+    there's no sure plan. Learning an unknown may reveal one, or a cheaper one.
 - **Hopes.** If a hope's answers come true and its changes are made, they bring its outcome about,
   however the remaining unknowns turn out.
   - It has at least one answer, and each is about an unknown fact that it doesn't also change. No
@@ -189,35 +190,45 @@ These hold for every call that returns, on a rule of any size. meaning.stet defi
   - It's `:impossible` exactly when the known fixed facts force the verdict by themselves.
   - Otherwise `:depends_on` names exactly the unknown fixed facts that could decide whether it can
     be done. There's at least one, and they're listed once each, in the rule's order.
-- **Statements.** There's one exactly when the verdict isn't already the outcome.
-  - Its entries are just the unmet requirements with none that's met above them, in the rule's order
-    and shape, less those that would not help and everything under those. Each has its own name and
-    truths, or the counts of all its own parts.
+- **Statements.** There's one exactly when the verdict isn't already the outcome. These rules are
+  about its entries, as you'd walk them. How it prints is only tested.
+  - It lists each requirement that isn't met, in the rule's order and shape. A fact's entry has its
+    exact name and truths, and a group's counts all of its parts.
+  - It leaves out just what's met and what would not help, each with everything under it. But what
+    would not help all stays if leaving it out would break the next rule. That's common when the
+    whole rule is ruled out.
+  - If every fact that it lists became what it needs to be, even the fixed ones, the outcome would be
+    sure, unless no facts at all could give it. That's true of the whole statement, and not of each
+    route: a closed route may need more than it lists.
+  - Leaving out what would not help never removes or changes a price.
   - Each entry's standing is as in the table above, at the costs that `cheapest_way_to` and `hope_of`
-    give for that requirement alone. So the top agrees with the rule's plan and hope. It's ruled out
-    exactly when the known fixed facts force the other outcome by themselves.
-  - If every fact in it became what it needs to be, the outcome would be sure, unless no facts at all
-    could give it. What would not help is kept exactly when leaving it out would make that false.
-  - Leaving it out removes or changes no entry that has a price.
-  - Each fact that's shown as ruled out is fixed, and known not to be what it needs to be. Each such
-    group lists so many parts that are ruled out that the rest are too few to meet it.
-  - A fact has a price exactly when the outcome could come to hang on it, with no fixed fact changed
-    and none undone that's already as it needs to be. A group with a price has such a fact under it.
-- **The questions** are exactly the unknown facts that decide the verdict for some values of the
-  other unknowns, once each and in the rule's order. Answering them all is enough to settle it.
+    give for that requirement alone. So the top agrees with the rule's plan and hope. The top is
+    ruled out exactly when the known fixed facts force the other outcome by themselves.
+  - An entry that's ruled out shows why. A fact is fixed, and known to be the opposite of what's
+    needed. A group lists enough ruled-out parts that its other parts are too few to meet it.
+  - A fact has a price, sure or "at best", exactly when it could help: it could be the one that tips
+    the outcome, without changing a fixed fact or undoing one that's already met. A group with a
+    price has such a fact under it.
+- **The questions** are exactly the unknown facts that could still tip the verdict, once each and in
+  the rule's order. Answering them all is enough to settle it. One answer can make the others
+  pointless, so to ask only what matters, get the list again after each. The same goes for a hope's
+  answers, and the names in `:depends_on`.
 - **`set`** changes the truth of the fact with exactly that name, and nothing else. It fails exactly
   when there's no such fact, and then reports that name and changes nothing.
 - **An outline** is a line for each fact, negation and group, in order and indented by its depth, with
-  its own name or count and its own verdict. That verdict is worked out from its parts' verdicts,
-  which gives just what the facts force if no name is repeated.
-  - No name can put a line feed or a carriage return in it, or a space in its indent.
-  - A name with no controls in it and no space at its start is shown exactly.
+  its own name or count and its own verdict. If the rule repeats a name, a group may show as unknown
+  though the facts settle it.
+  - No name can put a line feed or a carriage return in it, or add an ordinary space to its indent.
+    But a name that starts with an invisible character, and then spaces, looks further indented.
+  - A name is shown exactly, unless it starts with a space of any kind, or has a line break, a
+    control or a mark that changes the text's direction.
 
 ## What's only tested
 - That other ties go to a group's earlier parts. Random rules of up to 80 facts are compared with a
   plain version of the search.
 - That asking until there's no hope comes to an end, at the price that knowing every fact would give.
-- That an outline keeps every visible character of any other name, and shows none of its controls.
+- That a name which an outline can't show exactly keeps every visible character, and loses its other
+  line breaks, its controls and every kind of space at its start.
 - How a statement prints, and that the one for a no is the negated rule's for a yes.
 - That a fact which is given no cost is fixed, and the wording of the two failures.
 - That calls return, and how fast. test/large.stet runs a rule with a million facts, and one with
