@@ -9,10 +9,19 @@ the price.
 Add it to your program with `stet add PATH/TO/THIS/FOLDER local/verdict`.
 
 ```stet
-import local/verdict { Assessment, all_of, any_of, fact, negated, unknown }
+import local/verdict { Assessment, Truth, all_of, any_of, fact, negated, unknown }
+
+fn interview(edit assessment: Assessment, ask: fn(Str) -> Truth) {
+  for question in assessment.questions() { assessment.set(question, ask(question)) }
+
+  // Before you quote a price, ask about whatever could lower it.
+  while assessment.hope_of(true) is some(hope) {
+    for answer in hope.answers { assessment.set(answer.name, ask(answer.name)) }
+  }
+}
 
 // Stands in for asking the applicant.
-fn ask(question: Str) -> Bool {
+fn ask_applicant(question: Str) -> Truth {
   Console.print("Ask: {question}")
   question == "is a citizen"
 }
@@ -27,13 +36,8 @@ fn main() {
   ])
 
   var assessment = Assessment(rule)
-  for question in assessment.questions() { assessment.set(question, ask(question)) }
+  interview(edit assessment, ask_applicant)
   if assessment.reason() is some(reason) { Console.print("{reason}") }
-
-  // Before you quote a price, ask about whatever could lower it.
-  while assessment.hope_of(true) is some(hope) {
-    for answer in hope.answers { assessment.set(answer.name, ask(answer.name)) }
-  }
 
   // A reason gives one ground. Tell someone who's refused all of them.
   if assessment.statement_for(true) is some(statement) { Console.print("{statement}") }
@@ -46,12 +50,12 @@ fn main() {
 That prints:
 ```
 Ask: has a bond
+Ask: is a citizen
 all of these: no
   any of these: no
     has a bond: no
     all of these: no
       has filed a form: no
-Ask: is a citizen
 needs 2 of 2, has 1 (costs 1)
   needs 1 of 2, has 0 (costs 1)
     has a bond: needs yes, is no (costs 9000)
@@ -59,7 +63,8 @@ needs 2 of 2, has 1 (costs 1)
       has filed a form: needs yes, is no (costs 1)
 Change: has filed a form, for 1
 ```
-demo/main.stet is a longer example, which says something for each kind of reversal.
+That program is example/main.stet. demo/main.stet is a longer one, which says something for each
+kind of reversal.
 
 ## The calls
 Build a `Rule` from `fact(name, truth, cost)`, `negated(rule)`, `all_of(parts)`, `any_of(parts)` and

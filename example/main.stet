@@ -1,0 +1,37 @@
+import verdict { Assessment, Truth, all_of, any_of, fact, negated, unknown }
+
+fn interview(edit assessment: Assessment, ask: fn(Str) -> Truth) {
+  for question in assessment.questions() { assessment.set(question, ask(question)) }
+
+  // Before you quote a price, ask about whatever could lower it.
+  while assessment.hope_of(true) is some(hope) {
+    for answer in hope.answers { assessment.set(answer.name, ask(answer.name)) }
+  }
+}
+
+// Stands in for asking the applicant.
+fn ask_applicant(question: Str) -> Truth {
+  Console.print("Ask: {question}")
+  question == "is a citizen"
+}
+
+fn main() {
+  rule = all_of([
+    negated(fact("owns a second home", false)),  // With no cost, a fact is fixed.
+    any_of([
+      fact("has a bond", unknown, cost: 9000),
+      all_of([fact("is a citizen", unknown), fact("has filed a form", false, cost: 1)]),
+    ]),
+  ])
+
+  var assessment = Assessment(rule)
+  interview(edit assessment, ask_applicant)
+  if assessment.reason() is some(reason) { Console.print("{reason}") }
+
+  // A reason gives one ground. Tell someone who's refused all of them.
+  if assessment.statement_for(true) is some(statement) { Console.print("{statement}") }
+
+  if assessment.cheapest_way_to(true) is some(plan) {
+    for change in plan.changes { Console.print("Change: {change.name}, for {change.cost}") }
+  }
+}
