@@ -2,6 +2,7 @@
 
 import system { FakeLog, FakeStdout }
 import verdict { Rule }
+import ../tests/model { FactCount }
 
 const readme: Str = embed "../README.md"
 const source: Str = embed "main.stet"
@@ -18,7 +19,7 @@ test "README.md shows this program, and what it prints" {
 data Interview { asked: List<Text>, after: Assessment }
 
 // The applicant says "I don't know" to any question that isn't in `knows`.
-fn interviewed(rule: Rule, knows: [(Str, Bool)]) -> Interview {
+fn interviewed(rule: Rule, knows: [(Text, Bool)]) -> Interview {
   var asked = List<Text>(), after = Assessment(rule)
   interview(edit after, question => {
     if asked.has(question) { panic("{question} is asked twice") }
@@ -51,4 +52,46 @@ test "nothing more is asked for a hope once an answer has ended it" {
   done = interviewed(rule, [("citizen", false), ("veteran", true)])
   expect done.asked == ["citizen"]
   expect done.after.cheapest_way_to(true)?.total_cost == 9001
+}
+
+// What an applicant would say about each of a random rule's facts, if they know.
+fn knowledge(rule: Rule, truths: [Truth]) -> List<(Text, Bool)> {
+  var knows = List<(Text, Bool)>()
+  for at, each in model.facts_in(rule) {
+    if truths[at] is some(truth) { knows.push((each.name, truth)) }
+  }
+
+  knows
+}
+
+// Whether one of the best hopes that are left counts on this fact's answer.
+fn could_lower_price(rule: Rule, name: Text, passed_over: [Text]) -> Bool {
+  hopes = model.hopes_worth_asking(rule, true, passed_over)
+  best = hopes.map(hope => model.rank(hope)).min()
+  hopes.any(hope => model.rank(hope) == best and hope.answers.any(answer => answer.name == name))
+}
+
+test "each question is new and still matters, and none that could tip the verdict is missed" (
+  seed: u64,
+  size: FactCount,
+  truths: [Truth; 6],
+) {
+  for rule in model.random_rules(seed, size) {
+    knows = knowledge(rule, truths)
+    done = interviewed(rule, knows)
+    var so_far = Assessment(rule), passed_over = List<Text>()
+    for question in done.asked {
+      expect model.facts_in(so_far.rule).any(each => each.name == question and each.truth is none)
+      expect model.could_matter(so_far.rule, question)
+        or could_lower_price(so_far.rule, question, passed_over)
+
+      answer = knows.first_where(known => known.0 == question)?.1
+      if answer is none { passed_over.push(question) } else { so_far.set(question, answer) }
+    }
+
+    expect done.after.rule == so_far.rule
+    for open in model.facts_in(so_far.rule).filter(each => each.truth is none) {
+      expect passed_over.has(open.name) or not model.could_matter(so_far.rule, open.name)
+    }
+  }
 }

@@ -178,3 +178,13 @@ fn can_reach(rule: Rule, fixed_world: World, outcome: Bool) -> Bool {
   changeable = knowing_only(facts_in(rule).filter(fact => fact.cost is not none), [])
   worlds(changeable).any(changed => is_met(rule, fixed_world + changed) == outcome)
 }
+
+// Returns the hopes that count on no answer that was passed over, and cost less than every plan.
+pub fn hopes_worth_asking(rule: Rule, outcome: Bool, passed_over: [Text]) -> List<Hope> {
+  all = hopes(rule, outcome)
+  plans = all.filter(hope => hope.answers.is_empty())
+  all.filter(hope => {
+    not hope.answers.any(answer => passed_over.has(answer.name))
+      and plans.all(plan => hope.total_cost < plan.total_cost)
+  })
+}
