@@ -37,8 +37,12 @@ to someone who has a plan or a hope.
 17. My statement never shows me a price for something that couldn't help me to the outcome.
 18. Leaving out what wouldn't help me never removes or changes a price.
 19. A route that's closed to me still shows the fixed facts that closed it.
+20. The README's example asks me one question at a time, looks again after each answer, and never
+    asks the same one twice, even if I don't know.
 
 ## Other rules
+- The README's example asks about each unknown that could tip the verdict, even if the verdict would
+  stay unknown for want of an answer that I couldn't give.
 - The cheapest way to the verdict that a rule already has is a plan with no changes.
 - A hope changes an unknown fact that costs nothing, and doesn't ask about it, since that takes
   fewer answers at the same cost.

@@ -11,13 +11,24 @@ Add it to your program with `stet add PATH/TO/THIS/FOLDER local/verdict`.
 ```stet
 import local/verdict { Assessment, Truth, all_of, any_of, fact, negated, unknown }
 
+// Asks one question at a time, since any answer can make the others pointless.
 fn interview(edit assessment: Assessment, ask: fn(Str) -> Truth) {
-  for question in assessment.questions() { assessment.set(question, ask(question)) }
+  var passed_over = Set<Text>()
+  while next_question(assessment, passed_over) is some(question) {
+    answer = ask(question)
+    if answer == unknown { passed_over.add(question) } else { assessment.set(question, answer) }
+  }
+}
+
+fn next_question(assessment: Assessment, passed_over: Set<Text>) -> Text? {
+  for question in assessment.questions() {
+    if not passed_over.has(question) { return question }
+  }
 
   // Before you quote a price, ask about whatever could lower it.
-  while assessment.hope_of(true) is some(hope) {
-    for answer in hope.answers { assessment.set(answer.name, ask(answer.name)) }
-  }
+  hope = try assessment.hope_of(true)
+  if hope.answers.any(answer => passed_over.has(answer.name)) { return none }
+  hope.answers[0].name
 }
 
 // Stands in for asking the applicant.
@@ -85,12 +96,14 @@ can `match` on it to show it your own way.
 | `set(name, truth)` | Nothing. It records an answer or a change, even to a fixed fact, and fails with `NoSuchFact` for a name that isn't there. |
 
 - A plan may pay to settle an unknown fact that isn't fixed. It never counts on one turning out well.
-- **Ask a hope's questions before you quote a price,** in a plan or a statement. `set` the answers
-  and call `hope_of` again, until it returns none, since a hope needn't name every unknown that could
+- **Ask one question at a time,** as the example does. One answer can make the others pointless, so
+  `set` it and get the list again, whether that's `questions()`, a hope's answers or `:depends_on`.
+- **Ask a hope's questions before you quote a price,** in a plan or a statement. Go on until
+  `hope_of` returns none, since a hope needn't name every unknown that could
   lower the price. If someone can't answer, stop there, or you'd get the same hope again. Any sure
   plan still stands.
 - **Say something for each kind of reversal,** with a `match`. Having no plan needn't mean that it
-  can't be done. If it's `:depends_on(names)`, ask about those, `set` the answers and call it again.
+  can't be done. If it's `:depends_on(names)`, ask about one, `set` the answer and call it again.
   `questions()` won't list them, since they can't change the verdict as it stands.
 - Of equally cheap plans, the one with the fewest changes wins. Of equally cheap hopes, it's the one
   with the fewest answers, and then the fewest changes. Other ties go to a group's earlier parts.
@@ -215,9 +228,7 @@ it *sure*, if the rule has that outcome whatever the other facts are. meaning.st
     the outcome, without changing a fixed fact or undoing one that's already met. A group with a
     price has such a fact under it.
 - **The questions** are exactly the unknown facts that could still tip the verdict, once each and in
-  the rule's order. Answering them all is enough to settle it. One answer can make the others
-  pointless, so to ask only what matters, get the list again after each. The same goes for a hope's
-  answers, and the names in `:depends_on`.
+  the rule's order. Answering them all is enough to settle it.
 - **`set`** changes the truth of the fact with exactly that name, and nothing else. It fails exactly
   when there's no such fact, and then reports that name and changes nothing.
 - **An outline** is a line for each fact, negation and group, in order and indented by its depth, with
@@ -231,6 +242,7 @@ it *sure*, if the rule has that outcome whatever the other facts are. meaning.st
 ## What's only tested
 - That other ties go to a group's earlier parts. Random rules of up to 80 facts are compared with a
   plain version of the search.
+- That the example asks only what still matters, and nothing twice.
 - That asking until there's no hope comes to an end, at the price that knowing every fact would give.
 - That a name which an outline can't show exactly keeps every visible character, and loses its other
   line breaks, its controls and every kind of space at its start.

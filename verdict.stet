@@ -129,8 +129,8 @@ pub data Answer { name: Text, truth: Bool }
 pub data Hope { answers: List<Answer>, changes: List<Change>, total_cost: i128 }
 
 // Returns the cheapest way to make the verdict `outcome` if the unknown facts turn out well.
-// Returns none if no answers could beat the cheapest sure plan, or the outcome is ruled out. Ask a
-// hope's questions, `set` the answers and call this again, before you quote a plan's price.
+// Returns none if no answers could beat the cheapest sure plan, or the outcome is ruled out. Before you
+// quote a plan's price, ask one of a hope's questions, `set` the answer and call this again.
 pub fn Assessment.hope_of(self, outcome: Bool) -> Hope? {
   claim if result is some(hope) {
     could_work(hope, outcome, @rule) and not hope.answers.is_empty()

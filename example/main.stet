@@ -1,12 +1,23 @@
 import verdict { Assessment, Truth, all_of, any_of, fact, negated, unknown }
 
+// Asks one question at a time, since any answer can make the others pointless.
 fn interview(edit assessment: Assessment, ask: fn(Str) -> Truth) {
-  for question in assessment.questions() { assessment.set(question, ask(question)) }
+  var passed_over = Set<Text>()
+  while next_question(assessment, passed_over) is some(question) {
+    answer = ask(question)
+    if answer == unknown { passed_over.add(question) } else { assessment.set(question, answer) }
+  }
+}
+
+fn next_question(assessment: Assessment, passed_over: Set<Text>) -> Text? {
+  for question in assessment.questions() {
+    if not passed_over.has(question) { return question }
+  }
 
   // Before you quote a price, ask about whatever could lower it.
-  while assessment.hope_of(true) is some(hope) {
-    for answer in hope.answers { assessment.set(answer.name, ask(answer.name)) }
-  }
+  hope = try assessment.hope_of(true)
+  if hope.answers.any(answer => passed_over.has(answer.name)) { return none }
+  hope.answers[0].name
 }
 
 // Stands in for asking the applicant.
