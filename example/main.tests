@@ -95,3 +95,16 @@ test "each question is new and still matters, and none that could tip the verdic
     }
   }
 }
+
+fn born_here_or_veteran() -> Rule {
+  all_of([
+    fact("form", false, cost: 1),
+    any_of([fact("bond", false, cost: 9000), fact("born here", unknown), fact("veteran", unknown)]),
+  ])
+}
+
+test "someone who can't say where they were born is still asked if they're a veteran" {
+  done = interviewed(born_here_or_veteran(), [("veteran", true)])
+  expect done.asked == ["born here", "veteran"]
+  expect done.after.cheapest_way_to(true)?.total_cost == 1
+}
