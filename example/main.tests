@@ -108,3 +108,21 @@ test "someone who can't say where they were born is still asked if they're a vet
   expect done.asked == ["born here", "veteran"]
   expect done.after.cheapest_way_to(true)?.total_cost == 1
 }
+
+test "when the asking ends, no answers to what wasn't asked could lower the price" (
+  seed: u64,
+  size: FactCount,
+  truths: [Truth; 6],
+) {
+  for rule in model.random_rules(seed, size) {
+    done = interviewed(rule, knowledge(rule, truths))
+    quoted = done.after.cheapest_way_to(true)?.total_cost
+    not_asked = model.facts_in(rule).filter(each => not done.asked.has(each.name))
+    for answers in model.possible_answers(not_asked) {
+      var told_more = copy done.after
+      for answer in answers { told_more.set(answer.name, answer.truth) }
+      plan = told_more.cheapest_way_to(true) else continue
+      expect quoted is some(price) and price <= plan.total_cost
+    }
+  }
+}
