@@ -1,11 +1,7 @@
 # Notes
 
 ## Open questions about the spec
-Should rule 15 give way when the whole rule is ruled out? "Don't list what wouldn't help me" leaves
-out every entry that would not help, and doesn't name rule 15. But all of [veteran: no; service
-record: no, 15] would then list only "veteran", and being one wouldn't be enough. So rule 15 is kept:
-just where leaving those entries out would break it, the statement keeps them all. That never happens
-to someone who has a plan or a hope.
+None.
 
 ## Rules that must always hold
 1. I'm told yes or no only if no unknown fact could make it otherwise, and "unknown" only if it
@@ -24,16 +20,17 @@ to someone who has a plan or a hope.
 10. My answer is recorded against the fact that I named and no other, or else refused with nothing
     changed.
 11. An outline or a printed statement never misstates a rule.
-12. When I'm offered no hope, no way that the unknowns could turn out would give me a cheaper plan,
-    or a plan where I have none.
+12. When I'm offered no hope, and so when the asking ends, no answers to the questions that I wasn't
+    asked could give me a cheaper plan, or a plan where I have none. A hope never counts on an answer
+    that I couldn't give.
 13. If a hope's answers come true and I make its changes, I get the outcome at the cost that I was
     quoted, and no fixed fact is changed.
 14. Every answer that a hope asks for is needed: its changes and its other answers wouldn't make the
     outcome sure.
 15. Nothing is kept from me. If every fact in my statement became what it needs to be, I'd have the
     outcome, unless no facts at all could give it.
-16. The top of my statement agrees with my plan and my hope, and says "ruled out" only if the known
-    fixed facts rule the outcome out.
+16. The top of my statement agrees with my plan, and with my hope when no question is passed over. It
+    says "ruled out" only if the known fixed facts rule the outcome out.
 17. My statement never shows me a price for something that couldn't help me to the outcome.
 18. Leaving out what wouldn't help me never removes or changes a price.
 19. A route that's closed to me still shows the fixed facts that closed it.
@@ -44,6 +41,7 @@ to someone who has a plan or a hope.
 - The README's example asks about each unknown that could tip the verdict, even if the verdict would
   stay unknown for want of an answer that I couldn't give.
 - The cheapest way to the verdict that a rule already has is a plan with no changes.
+- Passing over a name that's known already, or isn't in the rule, has no effect and isn't refused.
 - A hope changes an unknown fact that costs nothing, and doesn't ask about it, since that takes
   fewer answers at the same cost.
 - The reason for a group that needs more parts than it has is "at least 1 of" no parts.

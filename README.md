@@ -26,23 +26,24 @@ fn next_question(assessment: Assessment, passed_over: Set<Text>) -> Text? {
   }
 
   // Before you quote a price, ask about whatever could lower it.
-  hope = try assessment.hope_of(true)
-  if hope.answers.any(answer => passed_over.has(answer.name)) { return none }
+  hope = try assessment.hope_of(true, passed_over)
   hope.answers[0].name
 }
 
-// Stands in for asking the applicant.
+// Stands in for asking the applicant, who can't say where they were born.
 fn ask_applicant(question: Str) -> Truth {
   Console.print("Ask: {question}")
-  question == "is a citizen"
+  if question == "was born here" { unknown } else { true }
 }
 
 fn main() {
   rule = all_of([
     negated(fact("owns a second home", false)),  // With no cost, a fact is fixed.
+    fact("has filed a form", false, cost: 1),
     any_of([
-      fact("has a bond", unknown, cost: 9000),
-      all_of([fact("is a citizen", unknown), fact("has filed a form", false, cost: 1)]),
+      fact("has a bond", false, cost: 9000),
+      fact("was born here", unknown),
+      fact("is a citizen", unknown),
     ]),
   ])
 
@@ -60,18 +61,12 @@ fn main() {
 ```
 That prints:
 ```
-Ask: has a bond
+Ask: was born here
 Ask: is a citizen
 all of these: no
-  any of these: no
-    has a bond: no
-    all of these: no
-      has filed a form: no
-needs 2 of 2, has 1 (costs 1)
-  needs 1 of 2, has 0 (costs 1)
-    has a bond: needs yes, is no (costs 9000)
-    needs 2 of 2, has 1 (costs 1)
-      has filed a form: needs yes, is no (costs 1)
+  has filed a form: no
+needs 3 of 3, has 2 (costs 1)
+  has filed a form: needs yes, is no (costs 1)
 Change: has filed a form, for 1
 ```
 That program is example/main.stet. demo/main.stet is a longer one, which says something for each
@@ -91,7 +86,7 @@ can `match` on it to show it your own way.
 | `statement_for(outcome)` | A statement of all that stands in the way of `outcome`, or none if that's the verdict already. See [Statements](#statements). |
 | `reversal()` | `:possible(plan)`, `:depends_on(names)` if some fixed facts have to be known first, `:impossible` if the fixed facts rule it out, or `:undecided` if the verdict is unknown. A plan has `changes` and a `total_cost`. |
 | `cheapest_way_to(outcome)` | The cheapest plan that's sure to make the verdict `outcome`, whatever it is now, or none if no plan is sure to. There may be one once more is known. |
-| `hope_of(outcome)` | The cheapest way to make the verdict `outcome`, whatever it is now, if the unknowns turn out well. A hope has the `answers` that it counts on, each a `name` and a `truth`, the `changes` that would still be needed, and their `total_cost`. It's none if no hope costs less than the cheapest sure plan, or the outcome is ruled out. |
+| `hope_of(outcome, passed_over)` | The cheapest way to make the verdict `outcome`, whatever it is now, if the unknowns turn out well. It counts on no answer about a fact whose name is in the set `passed_over`, which is empty by default. A hope has the `answers` that it counts on, each a `name` and a `truth`, the `changes` that would still be needed, and their `total_cost`. It's none if no hope costs less than the cheapest sure plan, or the outcome is ruled out. |
 | `questions()` | The names of the unknown facts that could still change the verdict. |
 | `set(name, truth)` | Nothing. It records an answer or a change, even to a fixed fact, and fails with `NoSuchFact` for a name that isn't there. |
 
@@ -99,9 +94,11 @@ can `match` on it to show it your own way.
 - **Ask one question at a time,** as the example does. One answer can make the others pointless, so
   `set` it and get the list again, whether that's `questions()`, a hope's answers or `:depends_on`.
 - **Ask a hope's questions before you quote a price,** in a plan or a statement. Go on until
-  `hope_of` returns none, since a hope needn't name every unknown that could
-  lower the price. If someone can't answer, stop there, or you'd get the same hope again. Any sure
-  plan still stands.
+  `hope_of` returns none, since a hope needn't name every unknown that could lower the price.
+- **If someone can't answer, pass over that question and go on.** Keep its name in a set, and give
+  that to `hope_of` each time, as the example does. The hope may pay to settle such a fact, unless
+  it's fixed. The fact stays unknown, so every other call is as if it had never been asked: skip it
+  in `questions()` and `:depends_on`, and expect a statement's "at best" to count on it still.
 - **Say something for each kind of reversal,** with a `match`. Having no plan needn't mean that it
   can't be done. If it's `:depends_on(names)`, ask about one, `set` the answer and call it again.
   `questions()` won't list them, since they can't change the verdict as it stands.
@@ -165,7 +162,7 @@ Each entry is a `Statement`, which you can print or walk. Its `requirement` is o
   and the entries for those of its `unmet` parts that are listed, in the rule's order.
 
 Its `standing` is the first of these that applies. The plan and the hope are those for that
-requirement alone, as if it were the whole rule.
+requirement alone, as if it were the whole rule, with no question passed over.
 
 | Standing | It prints as | When |
 |-|-|-|
@@ -196,14 +193,15 @@ it *sure*, if the rule has that outcome whatever the other facts are. meaning.st
     there's no sure plan. Learning an unknown may reveal one, or a cheaper one.
 - **Hopes.** If a hope's answers come true and its changes are made, they bring its outcome about,
   however the remaining unknowns turn out.
-  - It has at least one answer, and each is about an unknown fact that it doesn't also change. No
-    change is to a fixed fact, each is listed at its fact's cost, and the total is their sum.
+  - It has at least one answer, and each is about an unknown fact that wasn't passed over, and that
+    it doesn't also change. No change is to a fixed fact, each is listed at its fact's cost, and the
+    total is their sum.
   - Each change alters its fact, and without any one answer or change the outcome wouldn't be sure.
     Both lists are in the rule's order, with no fact listed twice.
-  - It costs less than any sure plan. No other hope costs less, or costs the same and has fewer
-    answers, or ties on both and has fewer changes.
-  - If no hope is returned, no way that the unknowns could turn out would give a cheaper plan, or a
-    plan where there's none.
+  - It costs less than any sure plan. Of the hopes that count on nothing that was passed over, none
+    costs less, or costs the same and has fewer answers, or ties on both and has fewer changes.
+  - If no hope is returned, no answers to the questions that weren't passed over would give a cheaper
+    plan, or a plan where there's none.
 - **A reversal** is the cheapest sure plan for the opposite verdict, if there is one.
   - It's `:impossible` exactly when the known fixed facts force the verdict by themselves.
   - Otherwise `:depends_on` names exactly the unknown fixed facts that could decide whether it can
@@ -220,8 +218,9 @@ it *sure*, if the rule has that outcome whatever the other facts are. meaning.st
     route: a closed route may need more than it lists.
   - Leaving out what would not help never removes or changes a price.
   - Each entry's standing is as in the table above, at the costs that `cheapest_way_to` and `hope_of`
-    give for that requirement alone. So the top agrees with the rule's plan and hope. The top is
-    ruled out exactly when the known fixed facts force the other outcome by themselves.
+    give for that requirement alone, with nothing passed over. So the top agrees with that plan and
+    hope for the whole rule. The top is ruled out exactly when the known fixed facts force the other
+    outcome by themselves.
   - An entry that's ruled out shows why. A fact is fixed, and known to be the opposite of what's
     needed. A group lists enough ruled-out parts that its other parts are too few to meet it.
   - A fact has a price, sure or "at best", exactly when it could help: it could be the one that tips
@@ -242,7 +241,8 @@ it *sure*, if the rule has that outcome whatever the other facts are. meaning.st
 ## What's only tested
 - That other ties go to a group's earlier parts. Random rules of up to 80 facts are compared with a
   plain version of the search.
-- That the example asks only what still matters, and nothing twice.
+- That the example asks only what still matters, and nothing twice, and that when it stops, no
+  question that it didn't ask could lower the price.
 - That asking until there's no hope comes to an end, at the price that knowing every fact would give.
 - That a name which an outline can't show exactly keeps every visible character, and loses its other
   line breaks, its controls and every kind of space at its start.

@@ -251,6 +251,11 @@ pub spec fn could_work(hope: Hope, outcome: Bool, rule: Rule) -> Bool {
     and hope.total_cost == hope.changes.sum(change => change.cost)
 }
 
+// Whether none of the answers is to a question that was passed over.
+pub spec fn avoid(answers: [Answer], passed_over: Set<Text>) -> Bool {
+  every answer in answers { not passed_over.has(answer.name) }
+}
+
 pub spec fn share_no_fact(answers: [Answer], changes: [Change]) -> Bool {
   every answer in answers {
     every change in changes { answer.name != change.name }
@@ -266,10 +271,12 @@ pub spec fn is_no_worse(hope: Hope, answers: [Answer], changes: [Change]) -> Boo
   hope.changes.size <= changes.size
 }
 
-pub spec fn none_is_better(hope: Hope, outcome: Bool, rule: Rule) -> Bool {
+pub spec fn none_is_better(hope: Hope, outcome: Bool, rule: Rule, passed_over: Set<Text>) -> Bool {
   every answers: List<Answer> {
     every changes: List<Change> {
-      if could_lead_to(outcome, answers, changes, rule) { is_no_worse(hope, answers, changes) }
+      if could_lead_to(outcome, answers, changes, rule) and avoid(answers, passed_over) {
+        is_no_worse(hope, answers, changes)
+      }
     }
   }
 }
@@ -293,12 +300,12 @@ pub spec fn beats_every_way(total: Int, outcome: Bool, rule: Rule) -> Bool {
   }
 }
 
-// Whether, however the unknowns turned out, any way to the outcome that they opened would cost at
-// least as much as one that's sure already.
-pub spec fn asking_saves_nothing(outcome: Bool, rule: Rule) -> Bool {
+// Whether, however the unknowns that weren't passed over turned out, any way to the outcome that
+// they opened would cost at least as much as one that's sure already.
+pub spec fn asking_saves_nothing(outcome: Bool, rule: Rule, passed_over: Set<Text>) -> Bool {
   every answers: List<Answer> {
     every changes: List<Change> {
-      if could_lead_to(outcome, answers, changes, rule) {
+      if could_lead_to(outcome, answers, changes, rule) and avoid(answers, passed_over) {
         any sure: List<Change> {
           is_a_way_to(outcome, sure, rule)
             and sure.sum(change => change.cost) <= changes.sum(change => change.cost)
@@ -428,7 +435,7 @@ pub spec fn is_standing(standing: Standing, plan: Int?, hope: Int?, is_barred: B
 pub spec fn plan_cost(rule: Rule, outcome: Bool) -> Int? { lowest_cost(rule, outcome, :per_change) }
 
 pub spec fn hope_cost(rule: Rule, outcome: Bool) -> Int? {
-  hoped = lowest_cost(rule, outcome, :hopeful) else return none
+  hoped = lowest_cost(rule, outcome, fully_hopeful) else return none
   if plan_cost(rule, outcome) is some(cost) and cost <= hoped { none } else { hoped }
 }
 

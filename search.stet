@@ -21,20 +21,26 @@ fn Price.plus(self, other: Price) -> Price {
   }
 }
 
-// A reason, a plan of changes and a hope are found by the same search, with different prices.
-type Pricing = per_fact | per_change | hopeful
+// A reason, a plan of changes and a hope are found by the same search, with different prices. A
+// hopeful search is given the names of the facts whose questions were passed over.
+type Pricing = per_fact | per_change | hopeful(Set<Text>)
+
+const fully_hopeful: Pricing = :hopeful(Set())
 
 // Returns whether the search would count on a fact's answer, and not change it. Asking about a fact
 // that's free to change would save nothing.
 fn Pricing.asks_about(self, fact: Fact) -> Bool {
-  self is :hopeful and fact.truth is none and fact.cost != 0
+  self is :hopeful(passed_over)
+    and fact.truth is none
+    and fact.cost != 0
+    and not passed_over.has(fact.name)
 }
 
 // Returns the price of relying on a fact to be `wanted`, or none if it can't be relied on.
 fn Pricing.price(self, fact: Fact, wanted: Bool) -> Price? {
   match self {
     :per_fact => if fact.truth == wanted { Price { ..free, cost: 1 } } else { none }
-    :per_change | :hopeful => if fact.truth == wanted {
+    :per_change | :hopeful(_) => if fact.truth == wanted {
       free
     } else if @asks_about(fact) {
       Price { ..free, answers: 1 }
@@ -186,19 +192,19 @@ fn add_changes(pruned: Rule, outcome: Bool, pricing: Pricing, edit changes: List
 }
 
 // Adds the answers that a hopeful pruning counts on.
-fn add_answers(pruned: Rule, outcome: Bool, edit answers: List<Answer>) {
-  claim answers == old answers + answers_for(needs(pruned, outcome))
+fn add_answers(pruned: Rule, outcome: Bool, pricing: Pricing, edit answers: List<Answer>) {
+  claim answers == old answers + answers_for(needs(pruned, outcome), pricing)
 
   match pruned {
-    :fact(fact) => if Pricing.hopeful.asks_about(fact) {
+    :fact(fact) => if pricing.asks_about(fact) {
       answers.push(Answer { name: fact.name, truth: outcome })
     }
-    :negated(inner) => add_answers(inner, not outcome, edit answers)
+    :negated(inner) => add_answers(inner, not outcome, pricing, edit answers)
     :group(_, parts) => for at, part in parts {
       invariant answers
-        == old answers + answers_for(parts[..at].flat_map(done => needs(done, outcome)))
+        == old answers + answers_for(parts[..at].flat_map(done => needs(done, outcome)), pricing)
 
-      add_answers(part, outcome, edit answers)
+      add_answers(part, outcome, pricing, edit answers)
     }
   }
 }

@@ -72,7 +72,7 @@ fn find_unmet(rule: Rule, outcome: Bool) -> Statement? {
         requirement: :fact(FactNeeded { name: fact.name, needed: outcome, truth: fact.truth }),
         standing: standing_from(
           Pricing.per_change.price(fact, outcome)?.cost,
-          Pricing.hopeful.price(fact, outcome)?.cost,
+          fully_hopeful.price(fact, outcome)?.cost,
         ),
       }
     }

@@ -129,11 +129,16 @@ pub data Answer { name: Text, truth: Bool }
 pub data Hope { answers: List<Answer>, changes: List<Change>, total_cost: i128 }
 
 // Returns the cheapest way to make the verdict `outcome` if the unknown facts turn out well.
-// Returns none if no answers could beat the cheapest sure plan, or the outcome is ruled out. Before you
-// quote a plan's price, ask one of a hope's questions, `set` the answer and call this again.
-pub fn Assessment.hope_of(self, outcome: Bool) -> Hope? {
+// Returns none if no answers could beat the cheapest sure plan, or the outcome is ruled out. Before
+// you quote a plan's price, ask one of a hope's questions, `set` the answer and call this again.
+//
+// If someone can't answer, add the fact's name to `passed_over`. The hope then counts on none of
+// those facts' answers, though it may pay to change one that isn't fixed.
+pub fn Assessment.hope_of(self, outcome: Bool, passed_over: Set<Text> = Set()) -> Hope? {
   claim if result is some(hope) {
-    could_work(hope, outcome, @rule) and not hope.answers.is_empty()
+    could_work(hope, outcome, @rule)
+      and not hope.answers.is_empty()
+      and avoid(hope.answers, passed_over)
   }
 
   claim if result is some(hope) {
@@ -144,23 +149,25 @@ pub fn Assessment.hope_of(self, outcome: Bool) -> Hope? {
 
   // Nobody is sent to pay while an answer could lower the price, or is asked when none could.
   claim if result is some(hope) {
-    none_is_better(hope, outcome, @rule) and beats_every_way(hope.total_cost, outcome, @rule)
+    none_is_better(hope, outcome, @rule, passed_over)
+      and beats_every_way(hope.total_cost, outcome, @rule)
   } else {
-    asking_saves_nothing(outcome, @rule)
+    asking_saves_nothing(outcome, @rule, passed_over)
   }
 
   claim if result is some(hope) { has_nothing_to_spare(hope, outcome, @rule) }
-  claim is_lowest_hope(result, @rule, outcome)
+  claim is_lowest_hope(result, @rule, outcome, :hopeful(passed_over))
 
-  found = prune(@rule, outcome, :hopeful)
-  proof no_hope_is_better(found?.price, @rule, outcome)
+  pricing: Pricing = :hopeful(passed_over)
+  found = prune(@rule, outcome, pricing)
+  proof no_hope_is_better(found?.price, @rule, outcome, passed_over)
   pruning = try found
-  proof pruning_is_a_hope(pruning, @rule, outcome)
+  proof pruning_is_a_hope(pruning, @rule, outcome, passed_over)
   var answers = List<Answer>(), changes = List<Change>()
-  add_answers(pruning.rule, outcome, edit answers)
-  add_changes(pruning.rule, outcome, :hopeful, edit changes)
-  proof answers_are_in_order(pruning.rule, @rule, outcome)
-  proof changes_are_in_order(pruning.rule, @rule, outcome, :hopeful)
+  add_answers(pruning.rule, outcome, pricing, edit answers)
+  add_changes(pruning.rule, outcome, pricing, edit changes)
+  proof answers_are_in_order(pruning.rule, @rule, outcome, pricing)
+  proof changes_are_in_order(pruning.rule, @rule, outcome, pricing)
 
   proof ways_need_no_answers(@rule, outcome)
 
@@ -168,7 +175,7 @@ pub fn Assessment.hope_of(self, outcome: Bool) -> Hope? {
   if answers.is_empty() { return none }
 
   hope = Hope { answers, changes, total_cost: pruning.price.cost }
-  proof best_hope_has_nothing_to_spare(hope, outcome, @rule)
+  proof best_hope_has_nothing_to_spare(hope, outcome, @rule, passed_over)
   hope
 }
 

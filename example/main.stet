@@ -15,23 +15,24 @@ fn next_question(assessment: Assessment, passed_over: Set<Text>) -> Text? {
   }
 
   // Before you quote a price, ask about whatever could lower it.
-  hope = try assessment.hope_of(true)
-  if hope.answers.any(answer => passed_over.has(answer.name)) { return none }
+  hope = try assessment.hope_of(true, passed_over)
   hope.answers[0].name
 }
 
-// Stands in for asking the applicant.
+// Stands in for asking the applicant, who can't say where they were born.
 fn ask_applicant(question: Str) -> Truth {
   Console.print("Ask: {question}")
-  question == "is a citizen"
+  if question == "was born here" { unknown } else { true }
 }
 
 fn main() {
   rule = all_of([
     negated(fact("owns a second home", false)),  // With no cost, a fact is fixed.
+    fact("has filed a form", false, cost: 1),
     any_of([
-      fact("has a bond", unknown, cost: 9000),
-      all_of([fact("is a citizen", unknown), fact("has filed a form", false, cost: 1)]),
+      fact("has a bond", false, cost: 9000),
+      fact("was born here", unknown),
+      fact("is a citizen", unknown),
     ]),
   ])
 

@@ -23,7 +23,7 @@ spec fn bill(all: [Need], world: World, pricing: Pricing) -> Int {
 
 // How many of the needs that hold in a world would take an answer.
 spec fn answers_due(all: [Need], world: World, pricing: Pricing) -> Int {
-  claim pricing is :hopeful or result == 0
+  claim pricing is :hopeful(_) or result == 0
 
   all.count(need => holds(need, world) and takes_an_answer(need.fact, pricing))
 }

@@ -55,21 +55,23 @@ proof fn opening_keeps_names(rule: Rule, outcome: Bool) {
 }
 
 spec fn verdict_if_open(rule: Rule, outcome: Bool) -> Truth {
-  if lowest_cost(rule, outcome, :hopeful) is none { return not outcome }
+  if lowest_cost(rule, outcome, fully_hopeful) is none { return not outcome }
   if verdict_after(rule, []) == outcome { outcome } else { none }
 }
 
 proof fn open_verdict(rule: Rule, outcome: Bool) {
   claim verdict_after(left_open(rule, outcome), []) == verdict_if_open(rule, outcome)
 
-  met_rule_is_free(rule, outcome, :hopeful)
+  met_rule_is_free(rule, outcome, fully_hopeful)
   match rule {
     :fact(_) => {}
     :negated(inner) => open_verdict(inner, not outcome)
     :group(quorum, parts) => {
       prove every part in parts {
         verdict_after(left_open(part, outcome), []) == verdict_if_open(part, outcome)
-          and if verdict_after(part, []) == outcome { lowest_cost(part, outcome, :hopeful) == 0 }
+          and if verdict_after(part, []) == outcome {
+            lowest_cost(part, outcome, fully_hopeful) == 0
+          }
       } by {
         open_verdict(part, outcome)
       }
@@ -82,7 +84,7 @@ proof fn open_verdict(rule: Rule, outcome: Bool) {
 proof fn open_group_verdict(quorum: Quorum, parts: List<Rule>, outcome: Bool) {
   require every part in parts {
     verdict_after(left_open(part, outcome), []) == verdict_if_open(part, outcome)
-      and if verdict_after(part, []) == outcome { lowest_cost(part, outcome, :hopeful) == 0 }
+      and if verdict_after(part, []) == outcome { lowest_cost(part, outcome, fully_hopeful) == 0 }
   }
 
   spec rule = Rule.group(quorum, parts)
@@ -91,11 +93,11 @@ proof fn open_group_verdict(quorum: Quorum, parts: List<Rule>, outcome: Bool) {
   spec open = parts.map(part => left_open(part, outcome))
   spec needed = parts_to_keep(quorum, parts.size, outcome)
   spec met = parts.count(part => verdict_after(part, []) == outcome)
-  spec in_reach = parts.count(part => lowest_cost(part, outcome, :hopeful) is not none)
+  spec in_reach = parts.count(part => lowest_cost(part, outcome, fully_hopeful) is not none)
   prove open.count(part => verdict_after(part, []) == outcome) == met
   prove open.count(part => verdict_after(part, []) == (not outcome)) == parts.size - in_reach
   prove met <= in_reach
-  prove (lowest_cost(rule, outcome, :hopeful) is none) == (in_reach < needed)
+  prove (lowest_cost(rule, outcome, fully_hopeful) is none) == (in_reach < needed)
   verdicts_add_up(parts)
   prove (verdict_after(rule, []) == outcome) == (met >= needed)
   prove left_open(rule, outcome) == :group(quorum, open)
@@ -106,14 +108,14 @@ proof fn costless_rule_fails(rule: Rule, outcome: Bool, world: World) {
     if fact.cost is none and fact.truth is some(truth) { world.true_names.has(fact.name) == truth }
   }
 
-  claim if is_met(rule, world) == outcome { lowest_cost(rule, outcome, :hopeful) is not none }
+  claim if is_met(rule, world) == outcome { lowest_cost(rule, outcome, fully_hopeful) is not none }
 
   match rule {
     :fact(_) => {}
     :negated(inner) => costless_rule_fails(inner, not outcome, world)
     :group(_, parts) => {
       prove every part in parts {
-        if is_met(part, world) == outcome { lowest_cost(part, outcome, :hopeful) is not none }
+        if is_met(part, world) == outcome { lowest_cost(part, outcome, fully_hopeful) is not none }
       } by {
         costless_rule_fails(part, outcome, world)
       }
@@ -124,13 +126,13 @@ proof fn costless_rule_fails(rule: Rule, outcome: Bool, world: World) {
 proof fn no_cost_means_ruled_out(rule: Rule, outcome: Bool) {
   require names_differ(facts_in(rule))
 
-  spec at_best = lowest_cost(rule, outcome, :hopeful)
+  spec at_best = lowest_cost(rule, outcome, fully_hopeful)
   claim (at_best is none) == is_ruled_out(outcome, rule)
   claim at_best is not none
     or (plan_cost(rule, outcome) is none and verdict_after(rule, []) != outcome)
 
   hoping_costs_no_more(rule, outcome)
-  met_rule_is_free(rule, outcome, :hopeful)
+  met_rule_is_free(rule, outcome, fully_hopeful)
   prove every world: World {
     if at_best is none and is_possible(world, fixed_facts_in(rule), []) {
       is_met(rule, world) != outcome

@@ -3,25 +3,25 @@
 
 part of verdict
 
-spec fn answers_for(all: [Need]) -> [Answer] {
+spec fn answers_for(all: [Need], pricing: Pricing) -> [Answer] {
   all
-    .filter(need => takes_an_answer(need.fact, :hopeful))
+    .filter(need => takes_an_answer(need.fact, pricing))
     .map(need => Answer { name: need.fact.name, truth: need.wanted })
 }
 
-proof fn pruning_is_a_hope(pruning: Pruning, rule: Rule, outcome: Bool) {
-  require names_differ(facts_in(rule)), is_sound(pruning, rule, outcome, :hopeful)
+proof fn pruning_is_a_hope(pruning: Pruning, rule: Rule, outcome: Bool, passed_over: Set<Text>) {
+  require names_differ(facts_in(rule)), is_sound(pruning, rule, outcome, :hopeful(passed_over))
 
   spec kept = needs(pruning.rule, outcome)
-  spec answers = answers_for(kept)
-  spec changes = changes_for(kept, :hopeful)
-  claim could_lead_to(outcome, answers, changes, rule)
+  spec answers = answers_for(kept, :hopeful(passed_over))
+  spec changes = changes_for(kept, :hopeful(passed_over))
+  claim could_lead_to(outcome, answers, changes, rule) and avoid(answers, passed_over)
   claim tally_of(answers, changes) == as_tally(pruning.price)
   claim share_no_fact(answers, changes)
   claim alter_their_facts(changes, rule)
 
   needs_are_of_facts(rule, outcome)
-  changes_match_needs(kept, :hopeful)
+  changes_match_needs(kept, :hopeful(passed_over))
 
   // No condition is used twice, so no fact is needed both ways, or both asked about and changed.
   prove every a in needs(rule, outcome) {
@@ -49,8 +49,13 @@ proof fn ways_need_no_answers(rule: Rule, outcome: Bool) {
 }
 
 // If an answer or a change could be left out, the rest would be a better hope.
-proof fn best_hope_has_nothing_to_spare(hope: Hope, outcome: Bool, rule: Rule) {
-  require could_work(hope, outcome, rule), none_is_better(hope, outcome, rule)
-  require alter_their_facts(hope.changes, rule)
+proof fn best_hope_has_nothing_to_spare(
+  hope: Hope,
+  outcome: Bool,
+  rule: Rule,
+  passed_over: Set<Text>,
+) {
+  require could_work(hope, outcome, rule), none_is_better(hope, outcome, rule, passed_over)
+  require avoid(hope.answers, passed_over), alter_their_facts(hope.changes, rule)
   claim has_nothing_to_spare(hope, outcome, rule)
 }

@@ -86,13 +86,13 @@ proof fn changes_are_in_order(pruned: Rule, rule: Rule, outcome: Bool, pricing: 
   kept_names_are_in_order(pruned, rule, outcome, need => takes_a_change(need, pricing))
 }
 
-proof fn answers_are_in_order(pruned: Rule, rule: Rule, outcome: Bool) {
+proof fn answers_are_in_order(pruned: Rule, rule: Rule, outcome: Bool, pricing: Pricing) {
   require names_differ(facts_in(rule)), is_pruned_from(pruned, rule, outcome)
 
-  spec answers = answers_for(needs(pruned, outcome))
+  spec answers = answers_for(needs(pruned, outcome), pricing)
   claim are_listed_in_order(answers.map(answer => answer.name), facts_in(rule))
 
-  kept_names_are_in_order(pruned, rule, outcome, need => takes_an_answer(need.fact, :hopeful))
+  kept_names_are_in_order(pruned, rule, outcome, need => takes_an_answer(need.fact, pricing))
 }
 
 proof fn open_names_are_in_order(rule: Rule) {

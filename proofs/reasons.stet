@@ -47,7 +47,10 @@ spec fn meets(world: World, all: [Need]) -> Bool {
 }
 
 spec fn takes_an_answer(fact: Fact, pricing: Pricing) -> Bool {
-  pricing is :hopeful and fact.truth is none and fact.cost != 0
+  pricing is :hopeful(passed_over)
+    and fact.truth is none
+    and fact.cost != 0
+    and not passed_over.has(fact.name)
 }
 
 spec fn takes_a_change(need: Need, pricing: Pricing) -> Bool {

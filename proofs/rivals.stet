@@ -163,27 +163,44 @@ spec fn sum_of(a: Tally, b: Tally) -> Tally {
   Tally { cost: a.cost + b.cost, answers: a.answers + b.answers, changes: a.changes + b.changes }
 }
 
-proof fn hope_covers_bill(all: [Need], world: World, answers: [Answer], changes: [Change]) {
+proof fn hope_covers_bill(
+  all: [Need],
+  world: World,
+  answers: [Answer],
+  changes: [Change],
+  passed_over: Set<Text>,
+) {
+  require avoid(answers, passed_over)
   require names_differ(all.map(need => need.fact))
   require every need in all {
     if holds(need, world) { is_covered(need, answers, changes) }
   }
 
-  claim is_at_most(all_due(all, world, :hopeful), spent_on(all, answers, changes))
+  claim is_at_most(all_due(all, world, :hopeful(passed_over)), spent_on(all, answers, changes))
 
   if all.size == 0 { return }
   spec earlier = all[..all.size - 1]
   spec last = all[all.size - 1]
-  hope_covers_bill(earlier, world, answers, changes)
+  hope_covers_bill(earlier, world, answers, changes, passed_over)
   spending_adds_up(all, answers, changes)
-  need_is_paid_for(last, world, answers, changes)
+  need_is_paid_for(last, world, answers, changes, passed_over)
 }
 
 // A rival may pay for a fact that the search asks about, or ask about one that it changes for free.
 // Either swap only makes the rival worse.
-proof fn need_is_paid_for(need: Need, world: World, answers: [Answer], changes: [Change]) {
+proof fn need_is_paid_for(
+  need: Need,
+  world: World,
+  answers: [Answer],
+  changes: [Change],
+  passed_over: Set<Text>,
+) {
+  require avoid(answers, passed_over)
   require if holds(need, world) { is_covered(need, answers, changes) }
-  claim is_at_most(all_due([need], world, :hopeful), spent_on([need], answers, changes))
+  claim is_at_most(
+    all_due([need], world, :hopeful(passed_over)),
+    spent_on([need], answers, changes),
+  )
 }
 
 // No two facts share a name, so no answer or change is counted twice.
@@ -201,9 +218,10 @@ proof fn hope_is_no_better(
   price: Price?,
   rule: Rule,
   outcome: Bool,
+  passed_over: Set<Text>,
 ) {
-  require names_differ(facts_in(rule)), is_cheapest(price, rule, outcome, :hopeful)
-  require could_lead_to(outcome, answers, changes, rule)
+  require names_differ(facts_in(rule)), is_cheapest(price, rule, outcome, :hopeful(passed_over))
+  require could_lead_to(outcome, answers, changes, rule), avoid(answers, passed_over)
   claim price is some(found) and is_at_most(as_tally(found), tally_of(answers, changes))
 
   spec all = needs(rule, outcome)
@@ -221,19 +239,19 @@ proof fn hope_is_no_better(
     if holds(need, world) { is_covered(need, answers, changes) }
   }
 
-  prove is_rival(world, rule, outcome, :hopeful)
-  hope_covers_bill(all, world, answers, changes)
+  prove is_rival(world, rule, outcome, :hopeful(passed_over))
+  hope_covers_bill(all, world, answers, changes, passed_over)
 }
 
-proof fn no_hope_is_better(price: Price?, rule: Rule, outcome: Bool) {
-  require names_differ(facts_in(rule)), is_cheapest(price, rule, outcome, :hopeful)
+proof fn no_hope_is_better(price: Price?, rule: Rule, outcome: Bool, passed_over: Set<Text>) {
+  require names_differ(facts_in(rule)), is_cheapest(price, rule, outcome, :hopeful(passed_over))
   claim every answers: List<Answer> {
     every changes: List<Change> {
-      if could_lead_to(outcome, answers, changes, rule) {
+      if could_lead_to(outcome, answers, changes, rule) and avoid(answers, passed_over) {
         price is some(found) and is_at_most(as_tally(found), tally_of(answers, changes))
       }
     }
   } by {
-    hope_is_no_better(answers, changes, price, rule, outcome)
+    hope_is_no_better(answers, changes, price, rule, outcome, passed_over)
   }
 }

@@ -36,7 +36,8 @@ proof fn closed_parts_show_why(
     every fact in facts_in(part) { facts.has(fact) }
   }
 
-  spec closed = end - parts[..end].count(part => lowest_cost(part, outcome, :hopeful) is not none)
+  spec closed =
+    end - parts[..end].count(part => lowest_cost(part, outcome, fully_hopeful) is not none)
   claim entries.count(entry => entry.standing is :ruled_out) == closed
   claim all_shortened(entries).count(entry => entry.standing is :ruled_out) == closed
   claim every entry in entries { shows_what_closed_it(entry, facts) }
@@ -44,7 +45,7 @@ proof fn closed_parts_show_why(
 
   if end == 0 { return }
   if verdict_after(parts[end - 1], []) == outcome {
-    met_rule_is_free(parts[end - 1], outcome, :hopeful)
+    met_rule_is_free(parts[end - 1], outcome, fully_hopeful)
     closed_parts_show_why(entries, parts, end - 1, outcome, is_barred, facts)
   } else {
     last = entries.size - 1

@@ -72,7 +72,7 @@ spec fn remedy_of(entry: Statement) -> Remedy {
 }
 
 spec fn is_closed_to(outcome: Bool, rule: Rule) -> Bool {
-  lowest_cost(rule, outcome, :hopeful) is none
+  lowest_cost(rule, outcome, fully_hopeful) is none
 }
 
 // Whether a requirement has no entry in a shortened statement.
@@ -175,7 +175,7 @@ proof fn entries_tell_what_is_listed(
 
   if end == 0 { return }
   if verdict_after(parts[end - 1], []) == outcome {
-    met_rule_is_free(parts[end - 1], outcome, :hopeful)
+    met_rule_is_free(parts[end - 1], outcome, fully_hopeful)
     open_rule_lists_enough(parts[end - 1], outcome)
     entries_tell_what_is_listed(entries, parts, end - 1, outcome, is_barred)
   } else {

@@ -171,8 +171,8 @@ proof fn kept_cost_is_lowest(
 }
 
 // Whether a hope has the lowest cost. With no hope, some sure way has to cost as little.
-spec fn is_lowest_hope(found: Hope?, rule: Rule, outcome: Bool) -> Bool {
-  lowest = lowest_cost(rule, outcome, :hopeful) else return found is none
+spec fn is_lowest_hope(found: Hope?, rule: Rule, outcome: Bool, pricing: Pricing) -> Bool {
+  lowest = lowest_cost(rule, outcome, pricing) else return found is none
   if found is some(hope) { return hope.total_cost == lowest }
   any changes: List<Change> {
     is_a_way_to(outcome, changes, rule) and changes.sum(change => change.cost) == lowest
@@ -196,20 +196,26 @@ proof fn less_costs_no_more(low: [Int?], high: [Int?], count: Int) {
 }
 
 proof fn hoping_costs_no_more(rule: Rule, outcome: Bool) {
-  claim is_no_higher(lowest_cost(rule, outcome, :hopeful), lowest_cost(rule, outcome, :per_change))
+  claim is_no_higher(
+    lowest_cost(rule, outcome, fully_hopeful),
+    lowest_cost(rule, outcome, :per_change),
+  )
 
   match rule {
     :fact(_) => {}
     :negated(inner) => hoping_costs_no_more(inner, not outcome)
     :group(quorum, parts) => {
       prove every part in parts {
-        is_no_higher(lowest_cost(part, outcome, :hopeful), lowest_cost(part, outcome, :per_change))
+        is_no_higher(
+          lowest_cost(part, outcome, fully_hopeful),
+          lowest_cost(part, outcome, :per_change),
+        )
       } by {
         hoping_costs_no_more(part, outcome)
       }
 
       less_costs_no_more(
-        parts.map(part => lowest_cost(part, outcome, :hopeful)),
+        parts.map(part => lowest_cost(part, outcome, fully_hopeful)),
         parts.map(part => lowest_cost(part, outcome, :per_change)),
         parts_to_keep(quorum, parts.size, outcome),
       )
@@ -228,7 +234,7 @@ proof fn fewer_cost_no_more(costs: [Int?], count: Int) {
 }
 
 proof fn met_rule_is_free(rule: Rule, outcome: Bool, pricing: Pricing) {
-  require pricing is not :per_fact
+  require pricing is :per_change or identical(pricing, fully_hopeful)
   claim if verdict_after(rule, []) == outcome { lowest_cost(rule, outcome, pricing) == 0 }
 
   match rule {
@@ -253,7 +259,7 @@ proof fn met_rule_is_free(rule: Rule, outcome: Bool, pricing: Pricing) {
 }
 
 spec fn cost_shown(entry: Statement, pricing: Pricing) -> Int? {
-  if pricing is :hopeful { entry.standing.cost_at_best() } else { entry.standing.sure_cost() }
+  if pricing is :hopeful(_) { entry.standing.cost_at_best() } else { entry.standing.sure_cost() }
 }
 
 // The parts that are met cost nothing, so they can be left out if they're counted.
@@ -266,7 +272,7 @@ proof fn met_parts_drop_out(
   count: Int,
 ) {
   require 0 <= end <= parts.size, are_entries_for(entries, parts, end, outcome, false)
-  require pricing is not :per_fact
+  require pricing is :per_change or identical(pricing, fully_hopeful)
 
   spec shown = entries.map(entry => cost_shown(entry, pricing))
   claim every cost in shown { (cost else 0) >= 0 }
@@ -298,7 +304,7 @@ proof fn group_costs_what_is_unmet(
   require are_entries_for(entries, parts, parts.size, outcome, false)
 
   spec sure = lowest_cost(:group(quorum, parts), outcome, :per_change)
-  spec at_best = lowest_cost(:group(quorum, parts), outcome, :hopeful)
+  spec at_best = lowest_cost(:group(quorum, parts), outcome, fully_hopeful)
   spec needed = parts_to_keep(quorum, parts.size, outcome)
   spec short = needed - (parts.size - entries.size)
   claim sure == least_total(entries.map(entry => entry.standing.sure_cost()), short)
@@ -307,5 +313,5 @@ proof fn group_costs_what_is_unmet(
 
   hoping_costs_no_more(:group(quorum, parts), outcome)
   met_parts_drop_out(entries, parts, parts.size, outcome, :per_change, needed)
-  met_parts_drop_out(entries, parts, parts.size, outcome, :hopeful, needed)
+  met_parts_drop_out(entries, parts, parts.size, outcome, fully_hopeful, needed)
 }

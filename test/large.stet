@@ -43,6 +43,16 @@ fn try_wide_rule(size: Size) {
       and hope.total_cost == quarter * (quarter - 1) / 2,
   )
 
+  // With every other question passed over, there are as many more changes to pay for, at 1 each.
+  passed_over = Set.of(List.filled_by(quarter, i => "f{4 * i}"))
+  check(
+    "hope_of, passing over",
+    half_known.hope_of(true, passed_over) is some(hope)
+      and hope.answers.size == quarter
+      and hope.changes.size == half
+      and hope.total_cost == quarter + quarter * (quarter - 1) / 2,
+  )
+
   check(
     "statement_for",
     half_known.statement_for(true) is some(statement)

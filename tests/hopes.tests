@@ -8,6 +8,8 @@ fn no(name: Str) -> Answer { Answer { name, truth: false } }
 
 fn buy(name: Str, cost: Cost) -> Change { Change { name, to: true, cost } }
 
+fn passing(names: [Text]) -> Set<Text> { Set.of(names) }
+
 fn bond_or_form(bond: Cost, form: Cost) -> Rule {
   any_of([fact("bond", false, bond), all_of([fact("citizen", unknown), fact("form", false, form)])])
 }
@@ -118,22 +120,62 @@ test "a hope's costs add up exactly, and can save as little as 1" {
   expect Assessment(rule).hope_of(true)?.total_cost == i128(most) * 2
 }
 
-test "a hope is the best of all, if it beats every plan" (
+test "when a question is passed over, the hope counts on another" {
+  var assessment = Assessment(all_of([
+    fact("form", false, cost: 1),
+    any_of([fact("bond", false, cost: 9000), fact("born here", unknown), fact("veteran", unknown)]),
+  ]))
+
+  expect assessment.hope_of(true)?.answers == [yes("born here")]
+  expect assessment.hope_of(true, passing(["born here"]))
+    == Hope { answers: [yes("veteran")], changes: [buy("form", 1)], total_cost: 1 }
+  expect assessment.hope_of(true, passing(["born here", "veteran"])) is none
+  expect assessment.cheapest_way_to(true)
+    == Plan { changes: [buy("form", 1), buy("bond", 9000)], total_cost: 9001 }
+
+  assessment.set("veteran", true)
+  expect assessment.hope_of(true, passing(["born here"])) is none
+  expect assessment.cheapest_way_to(true) == Plan { changes: [buy("form", 1)], total_cost: 1 }
+  expect assessment.rule.facts().any(each => each.name == "born here" and each.truth == unknown)
+}
+
+test "a hope may pay to settle a fact that was passed over, unless it's fixed" {
+  assessment = Assessment(all_of([
+    fact("fee", false, cost: 50),
+    fact("reference", unknown, cost: 60),
+    negated(fact("banned", unknown)),
+  ]))
+
+  changes: List<Change> = [buy("fee", 50), buy("reference", 60)]
+  expect assessment.hope_of(true, passing(["reference"]))
+    == Hope { answers: [no("banned")], changes, total_cost: 110 }
+
+  expect assessment.hope_of(true, passing(["banned"])) is none
+  expect assessment.cheapest_way_to(true) is none
+  expect assessment.reversal() == :depends_on(["banned"])
+}
+
+test "passing over a fact that's known, or isn't there, changes nothing" {
+  assessment = Assessment(all_of([fact("adult", true), bond_or_form(9000, 1)]))
+  expect assessment.hope_of(true, passing(["adult", "form", "Citizen", ""]))
+    == Hope { answers: [yes("citizen")], changes: [buy("form", 1)], total_cost: 1 }
+}
+
+test "a hope is the best that counts on nothing passed over, if it beats every plan" (
   seed: u64,
   size: FactCount,
   outcome: Bool,
 ) {
   for rule in model.random_rules(seed, size) {
-    all = model.hopes(rule, outcome)
-    plans = all.filter(hope => hope.answers.is_empty())
-    worth_asking = all.filter(hope => plans.all(plan => hope.total_cost < plan.total_cost))
+    for passed_over in [List<Text>(), model.random_names(seed, rule)] {
+      worth_asking = model.hopes_worth_asking(rule, outcome, passed_over)
+      found = Assessment(rule).hope_of(outcome, passing(passed_over))
+      expect (found is none) == worth_asking.is_empty()
+      hope = found else continue
 
-    found = Assessment(rule).hope_of(outcome)
-    expect (found is none) == worth_asking.is_empty()
-    hope = found else continue
-
-    expect worth_asking.has(hope)
-    for other in all { expect model.rank(hope) <= model.rank(other) }
+      expect worth_asking.has(hope)
+      for other in worth_asking { expect model.rank(hope) <= model.rank(other) }
+    }
   }
 }
 

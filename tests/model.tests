@@ -81,6 +81,16 @@ fn random_fact(edit rng: random.Rng, name: Str) -> Fact {
   Fact { name, truth: truths[rng.below(3)], cost: costs[rng.below(6)] }
 }
 
+// Returns the names of about a third of the rule's facts.
+pub fn random_names(seed: u64, rule: Rule) -> List<Text> {
+  var rng = random.new(seed), names = List<Text>()
+  for fact in facts_in(rule) {
+    if rng.below(3) == 0 { names.push(fact.name) }
+  }
+
+  names
+}
+
 pub fn subsets(facts: [Fact]) -> List<List<Fact>> {
   var all: List<List<Fact>> = [[]]
   for fact in facts { all += all.map(subset => subset + [fact]) }

@@ -51,12 +51,14 @@ fn plain_plan(rule: Rule, outcome: Bool) -> List<Change>? {
 }
 
 // The best hope, even if it's no better than a sure plan.
-fn plain_hope(rule: Rule, outcome: Bool) -> Hope? {
+fn plain_hope(rule: Rule, outcome: Bool, passed_over: [Text]) -> Hope? {
   match rule {
-    :fact(_) => model.hopes(rule, outcome).min_by(hope => model.rank(hope))
-    :negated(inner) => plain_hope(inner, not outcome)
+    :fact(fact) => model.hopes(rule, outcome)
+      .filter(hope => hope.answers.is_empty() or not passed_over.has(fact.name))
+      .min_by(hope => model.rank(hope))
+    :negated(inner) => plain_hope(inner, not outcome, passed_over)
     :group(_, parts) => {
-      var hopes = parts.filter_map(part => plain_hope(part, outcome))
+      var hopes = parts.filter_map(part => plain_hope(part, outcome, passed_over))
       if hopes.size < parts_wanted(rule, outcome) { return none }
       while hopes.size > parts_wanted(rule, outcome) {
         hopes.remove(last_of_the_worst(hopes.map(hope => model.rank(hope))))
@@ -93,10 +95,13 @@ test "of equally good plans, the earlier parts' is given" (seed: u64, size: Larg
 test "of equally good hopes, the earlier parts' is given" (seed: u64, size: LargeFactCount) {
   for rule in model.random_rules(seed, size) {
     for outcome in [true, false] {
-      best = plain_hope(rule, outcome)
       sure_cost = plain_plan(rule, outcome).map(changes => changes.sum(change => change.cost))
-      is_no_better = best is some(hope) and sure_cost is some(cost) and cost <= hope.total_cost
-      expect Assessment(rule).hope_of(outcome) == if is_no_better { none } else { best }
+      for passed_over in [List<Text>(), model.random_names(seed, rule)] {
+        best = plain_hope(rule, outcome, passed_over)
+        is_no_better = best is some(hope) and sure_cost is some(cost) and cost <= hope.total_cost
+        expect Assessment(rule).hope_of(outcome, Set.of(passed_over))
+          == if is_no_better { none } else { best }
+      }
     }
   }
 }
