@@ -30,6 +30,49 @@ test "a failed at-least group shows parts of which it needed one" {
   expect reason_for(rule) == at_least(1, [fact("a", false), fact("c", false)])
 }
 
+fn printed_reason(rule: Rule) -> Text {
+  reason = reason_for(rule) else panic("there's no reason")
+  "{reason}"
+}
+
+fn three_of_five() -> Rule {
+  at_least(3, ["a", "b", "c", "d", "e"].map(name => fact(name, false)))
+}
+
+test "a failed at-least group prints the rule's own count and size" {
+  expect printed_reason(three_of_five()) == """
+    at least 3 of 5: no
+      a: no
+      b: no
+      c: no
+    """
+}
+
+test "a group with too few parts says how many it needed and had" {
+  rule = all_of([fact("citizen", true), at_least(3, [fact("a", true), fact("b", true)])])
+  expect printed_reason(rule) == """
+    all of these: no
+      at least 3 of 2: no
+    """
+}
+
+test "a failed group under a not prints its counts, and a met one prints as in the rule" {
+  rule = all_of([
+    negated(at_least(2, [fact("a", false), fact("b", unknown), fact("c", false)])),
+    at_least(1, [fact("d", false), fact("e", true)]),
+  ])
+
+  expect printed_reason(rule) == """
+    all of these: yes
+      not this: yes
+        at least 2 of 3: no
+          a: no
+          c: no
+      at least 1 of these: yes
+        e: yes
+    """
+}
+
 test "an unknown verdict has no reason" {
   expect reason_for(all_of([fact("a", true), fact("b", unknown)])) is none
 }
