@@ -108,3 +108,41 @@ test "a pruned rule says nothing that the whole rule doesn't" (seed: u64, size: 
     }
   }
 }
+
+// Every line that a reason for this rule could have, in order.
+fn true_lines(rule: Rule, indent: Str = "") -> List<Text> {
+  outcome = Assessment(rule).verdict()
+  line = if rule is :group(:at_least(count), parts) and outcome == false {
+    "at least {count} of {parts.size}: no"
+  } else {
+    "{"{rule}".lines()[0]}"
+  }
+
+  below: List<Text> = match rule {
+    :fact(_) => []
+    :negated(inner) => true_lines(inner, "{indent}  ")
+    :group(_, parts) => parts.flat_map(part => true_lines(part, "{indent}  "))
+  }
+
+  ["{indent}{line}"] + below
+}
+
+// Whether the lines are some of `all`, in the same order.
+fn are_among(lines: [Str], all: [Text]) -> Bool {
+  var found = 0
+  for line in all {
+    if found < lines.size and lines[found] == line { found += 1 }
+  }
+
+  found == lines.size
+}
+
+type LargeFactCount = Int where 0 <= it <= 40
+
+test "each line of a reason is the rule's own, with its count" (seed: u64, size: LargeFactCount) {
+  for rule in model.random_rules(seed, size) {
+    reason = reason_for(rule) else continue
+    expect are_among("{reason}".lines(), true_lines(rule))
+    expect printed_reason(reason) == "{reason}"
+  }
+}
