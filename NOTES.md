@@ -36,6 +36,7 @@ None.
 19. A route that's closed to me still shows the fixed facts that closed it.
 20. The README's example asks me one question at a time, looks again after each answer, and never
     asks the same one twice, even if I don't know.
+21. My reason never shows a group with a count other than my rule's.
 
 ## Other rules
 - The README's example asks about each unknown that could tip the verdict, even if the verdict would
@@ -44,7 +45,7 @@ None.
 - Passing over a name that's known already, or isn't in the rule, has no effect and isn't refused.
 - A hope changes an unknown fact that costs nothing, and doesn't ask about it, since that takes
   fewer answers at the same cost.
-- The reason for a group that needs more parts than it has is "at least 1 of" no parts.
+- The reason for a group that needs more parts than it has is one line, such as "at least 3 of 2: no".
 - An outline or a printed statement shows each line break or other control in a name as a space, and
   drops any spaces at the name's start. Every call still takes and returns the exact name.
 - A closed route under an entry that would not help is left out with it, fixed facts and all, since

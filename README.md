@@ -107,8 +107,10 @@ can `match` on it to show it your own way.
   Facts, changes, answers and questions are listed in the rule's order.
 - Names are compared exactly, so spell each condition one way. Two spellings that look alike, as when
   an é is one character or two, are two facts, and a plan could ask for one true and the other false.
-- A failed "at least 3 of 5" is pruned to "at least 1 of" three parts that failed, since it needed
-  one of those.
+- In a reason, a failed at-least group prints with the rule's own count and number of parts, as in
+  `at least 3 of 5: no`, over three parts that failed. To read those numbers, `match` on
+  `:group(:short_of(count, size), parts)`. Read as a rule, that group needs one of the parts that it
+  kept. So if you `set` one, and the group no longer fails, it prints as `at least 1 of these`.
 - An empty `all_of` and `at_least(0, …)` are met. An empty `any_of`, and a count that's more than the
   group has, are not.
 
@@ -182,7 +184,8 @@ it *sure*, if the rule has that outcome whatever the other facts are. meaning.st
 - **Reasons.** Every known verdict has one.
   - Its facts are known facts of the rule, and they force that verdict. No fewer facts would.
   - It's the rule with parts left out, and nothing added or moved. Each group keeps just as many
-    parts as it needs, and its kind and count, except that a failed at-least group says "at least 1".
+    parts as it needs, and its kind and count. A failed at-least group also has the number of parts
+    that it had in the rule.
   - Read as a rule itself, it has the same verdict. Any other facts that gave it that verdict would
     give the whole rule that verdict too.
 - **Plans.** A plan's changes bring its outcome about, however the remaining unknowns turn out.

@@ -18,7 +18,7 @@ pub spec fn is_met(rule: Rule, world: World) -> Bool {
 pub spec fn threshold(quorum: Quorum, size: Int) -> Int {
   match quorum {
     :all => size
-    :any => 1
+    :any | :short_of(_, _) => 1
     :at_least(count) => count
   }
 }
@@ -101,21 +101,26 @@ pub spec fn none_is_shorter(size: Int, outcome: Bool, rule: Rule) -> Bool {
 }
 
 // Whether `pruned` is the rule with some parts of its groups left out, and nothing added or moved.
-// Each group keeps just as many parts as it takes to give it its outcome. It keeps its quorum too,
-// except that an at-least group that failed says "at least 1".
+// Each group keeps just as many parts as it takes to give it its outcome.
 pub spec fn is_pruned_from(pruned: Rule, rule: Rule, outcome: Bool) -> Bool {
   match rule {
     :fact(_) => pruned == rule
     :negated(inner) => pruned is :negated(kept) and is_pruned_from(kept, inner, not outcome)
     :group(quorum, parts) => pruned is :group(shown, kept)
-      and (if quorum is :at_least(_) and not outcome {
-        shown is :at_least(1)
-      } else {
-        shown == quorum
-      })
+      and keeps_its_count(shown, quorum, parts.size, outcome)
       and kept.size == parts_to_keep(quorum, parts.size, outcome)
       and are_pruned_from(kept, parts, parts.size, outcome)
   }
+}
+
+// Whether a pruned group has the quorum that its rule's outline shows, or else the count and size
+// of an at-least group that failed.
+pub spec fn keeps_its_count(shown: Quorum, quorum: Quorum, size: Int, outcome: Bool) -> Bool {
+  if quorum is :at_least(count) and not outcome {
+    return shown is :short_of(needed, total) and needed == count and total == size
+  }
+
+  if quorum is :short_of(_, _) and outcome { shown is :at_least(1) } else { shown == quorum }
 }
 
 // Whether each of `kept` is pruned from a different one of the parts before `end`, in their order.
@@ -531,15 +536,20 @@ pub spec fn is_plain(name: Str) -> Bool {
 }
 
 pub spec fn line_for(rule: Rule, depth: Int) -> [u8] {
+  truth = verdict_after(rule, [])
   subject = match rule {
     :fact(fact) => on_one_line(fact.name).bytes
     :negated(_) => "not this".bytes
     :group(:all, _) => "all of these".bytes
     :group(:any, _) => "any of these".bytes
     :group(:at_least(count), _) => "at least ".bytes + signed_decimal(count) + " of these".bytes
+    :group(:short_of(count, size), _) => if truth == false {
+      "at least ".bytes + signed_decimal(count) + " of ".bytes + signed_decimal(size)
+    } else {
+      "at least 1 of these".bytes
+    }
   }
 
-  truth = verdict_after(rule, [])
   ending = if truth == true { ": yes" } else if truth == false { ": no" } else { ": unknown" }
   "  ".repeat(depth) + subject + ending.bytes
 }

@@ -13,13 +13,14 @@ Rule is Shown {
   }
 }
 
-// Returns the rule's verdict. That's only known after its parts' lines, so it's appended last.
+// Returns the rule's verdict. That's only known after its parts' lines, so its own is finished
+// last.
 fn add_outline(rule: Rule, depth: Int, edit lines: List<Text>) -> Truth {
   claim result == verdict_after(rule, [])
   claim as_bytes(lines) == as_bytes(old lines) + outline_of(rule, depth)
 
   at = lines.size
-  lines.push("  ".repeat(depth) + heading(rule))
+  lines.push("  ".repeat(depth))
   spec opened = as_bytes(lines)
 
   truth = match rule {
@@ -41,13 +42,13 @@ fn add_outline(rule: Rule, depth: Int, edit lines: List<Text>) -> Truth {
 
   prove truth == verdict_after(rule, [])
   prove as_bytes(lines) == opened + outline_of(rule, depth)[1..]
-  lines[at].add(": {in_words(truth)}")
+  lines[at].add("{heading(rule, truth)}: {in_words(truth)}")
   truth
 }
 
 spec fn as_bytes(lines: [Text]) -> [[u8]] { lines.map(line => line.bytes) }
 
-fn heading(rule: Rule) -> Text {
+fn heading(rule: Rule, truth: Truth) -> Text {
   // Or it could add a line to the outline, or seem to be at another depth.
   claim not result.bytes.has('\n') and not result.bytes.has('\r') and result.get(0) != ' '
 
@@ -57,6 +58,9 @@ fn heading(rule: Rule) -> Text {
     :group(:all, _) => "all of these"
     :group(:any, _) => "any of these"
     :group(:at_least(count), _) => "at least {count} of these"
+    :group(:short_of(count, size), _) if truth == false => "at least {count} of {size}"
+    // One of these parts is enough for this group, but may not be for the one that it was cut from.
+    :group(:short_of(_, _), _) => "at least 1 of these"
   }
 }
 

@@ -17,7 +17,11 @@ pub const fixed: Cost? = none
 pub data Fact { name: Text, truth: Truth, cost: Cost? = fixed }
 
 // How many of a group's parts have to be met.
-pub type Quorum = all | any | at_least(Size)
+//
+// `short_of(count, size)` comes from a reason. The rule's group needed `count` of its `size` parts,
+// and these are enough of them that failed to rule that out. It needed one of these, so that's when
+// this group is met.
+pub type Quorum = all | any | at_least(Size) | short_of(Size, Size)
 
 pub type Rule = fact(Fact) | negated(Rule) | group(Quorum, List<Rule>)
 
@@ -85,7 +89,7 @@ fn add_facts(rule: Rule, edit facts: List<Fact>) {
 fn Quorum.parts_needed(self, size: Size, outcome: Bool) -> Int {
   to_meet: Int = match self {
     :all => size
-    :any => 1
+    :any | :short_of(_, _) => 1
     :at_least(count) => count
   }
 

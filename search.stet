@@ -78,7 +78,7 @@ fn prune(rule: Rule, outcome: Bool, pricing: Pricing) -> Pruning? {
       proof group_has_no_cost(quorum, parts, prices, outcome, pricing)
       is_kept = try pick_cheapest(prices, quorum.parts_needed(parts.size, outcome))
       spec all_options = options
-      pruning = regroup(quorum.after_pruning(outcome), options, is_kept)
+      pruning = regroup(quorum.after_pruning(parts.size, outcome), options, is_kept)
       proof group_is_sound(quorum, parts, outcome, pricing, all_options, is_kept, pruning)
       proof kept_parts_are_pruned(all_options, is_kept, parts, outcome)
       proof group_is_cheapest(
@@ -113,10 +113,15 @@ fn regroup(quorum: Quorum, take options: List<Pruning?>, is_kept: [Bool]) -> Pru
   Pruning { rule: :group(quorum, kept), price }
 }
 
-// A failed "at least 3 of 5" is explained by three parts that failed. It needed one of those three,
-// so that's what the pruned group says. With its old count, it would claim to need all three.
-fn Quorum.after_pruning(self, outcome: Bool) -> Quorum {
-  if self is :at_least(_) and not outcome { :at_least(1) } else { self }
+// A failed "at least 3 of 5" is explained by three parts that failed. As `at_least(3)`, the pruned
+// group would claim to need all three. If it's later met and pruned again, the parts that are left
+// can no longer show that the rule's group fell short.
+fn Quorum.after_pruning(self, size: Size, outcome: Bool) -> Quorum {
+  match self {
+    :at_least(count) if not outcome => :short_of(count, size)
+    :short_of(_, _) if outcome => :at_least(1)
+    else => self
+  }
 }
 
 // Marks the `count` lowest prices, and the earliest of those that tie. Returns none if there aren't

@@ -13,7 +13,7 @@ test "the applicant is asked what matters, told why, and shown the cheapest way 
 
     Refused, because:
     all of these: no
-      at least 1 of these: no
+      at least 2 of 4: no
         has a signed lease: no
         has a landlord's reference: no
         has lived here for five years: no
@@ -24,7 +24,7 @@ test "the applicant is asked what matters, told why, and shown the cheapest way 
 
     Refused, because:
     all of these: no
-      at least 1 of these: no
+      at least 2 of 4: no
         has a signed lease: no
         has a landlord's reference: no
         has lived here for five years: no

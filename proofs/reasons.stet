@@ -269,7 +269,7 @@ proof fn group_is_sound(
   require are_sound(options, is_kept, parts, outcome, pricing), is_kept.size == parts.size
   require is_kept.count(pick => pick) == parts_to_keep(quorum, parts.size, outcome)
   require pruning.rule is :group(after, kept)
-    and after == quorum.after_pruning(outcome)
+    and after == quorum.after_pruning(parts.size, outcome)
     and kept == kept_rules(options, is_kept)
   require pruning.price.cost == kept_cost(options, is_kept)
   require pruning.price.answers == kept_answers(options, is_kept)

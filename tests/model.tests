@@ -12,7 +12,7 @@ pub fn is_met(rule: Rule, world: World) -> Bool {
     :fact(fact) => world.has(fact.name)
     :negated(inner) => not is_met(inner, world)
     :group(:all, parts) => parts.all(part => is_met(part, world))
-    :group(:any, parts) => parts.any(part => is_met(part, world))
+    :group(:any | :short_of(_, _), parts) => parts.any(part => is_met(part, world))
     :group(:at_least(count), parts) => parts.count(part => is_met(part, world)) >= count
   }
 }

@@ -25,9 +25,9 @@ test "a met at-least group keeps its count, and its parts' order" {
     == at_least(2, [long, fact("d", true)])
 }
 
-test "a failed at-least group shows parts of which it needed one" {
+test "a failed at-least group has its count and size, and parts of which it needed one" {
   rule = at_least(3, [fact("a", false), fact("b", true), fact("c", false), fact("d", false)])
-  expect reason_for(rule) == at_least(1, [fact("a", false), fact("c", false)])
+  expect reason_for(rule) == :group(:short_of(3, 4), [fact("a", false), fact("c", false)])
 }
 
 fn printed_reason(rule: Rule) -> Text {
@@ -46,6 +46,20 @@ test "a failed at-least group prints the rule's own count and size" {
       b: no
       c: no
     """
+}
+
+test "read as a rule, a failed group needs one of its parts, and gives its counts only while it fails" {
+  var assessment = Assessment(reason_for(three_of_five()) else panic("there's no reason"))
+  expect assessment.verdict() == false
+  expect assessment.reason() == assessment.rule
+
+  assessment.set("a", unknown)
+  expect "{assessment.rule}" == "at least 1 of these: unknown\n  a: unknown\n  b: no\n  c: no"
+
+  assessment.set("a", true)
+  expect assessment.verdict() == true
+  expect "{assessment.rule}" == "at least 1 of these: yes\n  a: yes\n  b: no\n  c: no"
+  expect assessment.reason() == at_least(1, [fact("a", true)])
 }
 
 test "a group with too few parts says how many it needed and had" {
@@ -79,7 +93,7 @@ test "an unknown verdict has no reason" {
 
 test "a rule that no fact can affect has a reason with no facts" {
   expect reason_for(at_least(0, [fact("a", true)])) == at_least(0, [])
-  expect reason_for(at_least(3, [fact("a", false)])) == at_least(1, [])
+  expect reason_for(at_least(3, [fact("a", false)])) == :group(:short_of(3, 1), [])
 }
 
 test "a reason forces the verdict, and no fewer facts do" (seed: u64, size: FactCount) {
@@ -144,5 +158,33 @@ test "each line of a reason is the rule's own, with its count" (seed: u64, size:
     reason = reason_for(rule) else continue
     expect are_among("{reason}".lines(), true_lines(rule))
     expect printed_reason(reason) == "{reason}"
+  }
+}
+
+// The same rule, with each group that fell short written as "at least 1".
+fn as_plain_rule(rule: Rule) -> Rule {
+  match rule {
+    :fact(_) => rule
+    :negated(inner) => negated(as_plain_rule(inner))
+    :group(:short_of(_, _), parts) => at_least(1, parts.map(as_plain_rule))
+    :group(quorum, parts) => :group(quorum, parts.map(as_plain_rule))
+  }
+}
+
+test "a reason with a fact changed answers as it would with \"at least 1\"" (
+  seed: u64,
+  size: LargeFactCount,
+  truth: Bool?,
+  outcome: Bool,
+) {
+  for rule in model.random_rules(seed, size) {
+    var changed = Assessment(reason_for(rule) else continue)
+    for name in model.random_names(seed, changed.rule) { changed.set(name, truth) }
+    plain = Assessment(as_plain_rule(changed.rule))
+    expect changed.verdict() == plain.verdict() and changed.questions() == plain.questions()
+    expect changed.reason()?.facts() == plain.reason()?.facts()
+    expect changed.reversal() == plain.reversal()
+    expect changed.hope_of(outcome) == plain.hope_of(outcome)
+    expect changed.statement_for(outcome) == plain.statement_for(outcome)
   }
 }

@@ -58,7 +58,7 @@ fn plain_statement(
     :group(quorum, parts) => {
       count: Int = match quorum {
         :all => parts.size
-        :any => 1
+        :any | :short_of(_, _) => 1
         :at_least(least) => least
       }
 

@@ -10,7 +10,7 @@ type LargeFactCount = Int where 7 <= it <= 80
 fn parts_wanted(group: Rule, outcome: Bool) -> Int {
   match group {
     :group(:all, parts) => if outcome { parts.size } else { 1 }
-    :group(:any, parts) => if outcome { 1 } else { parts.size }
+    :group(:any | :short_of(_, _), parts) => if outcome { 1 } else { parts.size }
     :group(:at_least(count), parts) => if outcome { count } else { max(parts.size + 1 - count, 0) }
     else => panic("it's not a group")
   }
