@@ -185,7 +185,7 @@ it *sure*, if the rule has that outcome whatever the other facts are. meaning.st
   - Its facts are known facts of the rule, and they force that verdict. No fewer facts would.
   - It's the rule with parts left out, and nothing added or moved. Each group keeps just as many
     parts as it needs, and its kind and count. A failed at-least group also has the number of parts
-    that it had in the rule.
+    that it had in the rule. It still fails in the reason, so its line shows both numbers.
   - Read as a rule itself, it has the same verdict. Any other facts that gave it that verdict would
     give the whole rule that verdict too.
 - **Plans.** A plan's changes bring its outcome about, however the remaining unknowns turn out.

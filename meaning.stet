@@ -137,6 +137,16 @@ pub spec fn parts_to_keep(quorum: Quorum, size: Int, outcome: Bool) -> Int {
   if outcome { threshold(quorum, size) } else { max(size - threshold(quorum, size) + 1, 0) }
 }
 
+// Whether the rule has this verdict, and so does each part at any depth, or the opposite under a
+// not.
+pub spec fn is_unanimous(rule: Rule, outcome: Bool) -> Bool {
+  verdict_after(rule, []) == outcome and match rule {
+    :fact(_) => true
+    :negated(inner) => is_unanimous(inner, not outcome)
+    :group(_, parts) => parts.count(part => not is_unanimous(part, outcome)) == 0
+  }
+}
+
 // Whether the rule has this outcome in every world in which the pruned rule does.
 pub spec fn follows_from(pruned: Rule, rule: Rule, outcome: Bool) -> Bool {
   every world: World {

@@ -70,6 +70,9 @@ pub fn Assessment.reason(self) -> Rule? {
     none_is_shorter(facts_in(reason).size, outcome, @rule)
   }
 
+  // So each group that fell short still fails, and its line has the rule's count and size.
+  claim if result is some(reason) and @verdict() is some(outcome) { is_unanimous(reason, outcome) }
+
   outcome = try @verdict()
   found = prune(@rule, outcome, :per_fact)
 
@@ -78,6 +81,7 @@ pub fn Assessment.reason(self) -> Rule? {
   pruning = take found else panic("the known facts force a known verdict")
   proof pruning_is_a_reason(pruning, @rule, outcome)
   proof rule_follows_from_pruning(pruning.rule, @rule, outcome)
+  proof pruning_is_unanimous(pruning.rule, @rule, outcome)
   proof no_reason_is_shorter(pruning, @rule, outcome)
   take pruning.rule
 }
