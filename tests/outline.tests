@@ -36,7 +36,7 @@ test "an at-least group prints its own count, whatever its size" {
 }
 
 test "a name prints as it is" {
-  name = each("", "Über 18 ", "a: no", "two  spaces", "10\u{a0}km", "C:\\new")
+  name = each("", "Über 18 ", "a: no", "two  spaces", "10\u{a0}km", "C:\\new", "a\u{200d}b")
   expect "{negated(fact(name, true))}" == "not this: no\n  {name}: yes"
 }
 
@@ -58,6 +58,23 @@ test "spaces before a name don't move its fact into another group" {
         is a citizen: yes
       has a lease: no
     """
+}
+
+test "nor do invisible characters among those spaces" {
+  name = each("\u{200b}  lease", " \u{feff} lease")
+  rule = all_of([any_of([fact("citizen", true)]), fact(name, false)])
+  expect "{rule}" == """
+    all of these: no
+      any of these: yes
+        citizen: yes
+      lease: no
+    """
+
+  statement = Assessment(rule).statement_for(true) else panic("there's no statement")
+  expect "{statement}".lines()[1] == "  lease: needs yes, is no (ruled out)"
+  expect statement.requirement is :group(group)
+    and group.unmet[0].requirement is :fact(entry)
+    and entry.name == name
 }
 
 // What might be mistaken for the outline's own layout, by a person or by a terminal.
