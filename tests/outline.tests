@@ -115,3 +115,20 @@ test "a statement shows a name just as an outline does" (picks: List<u8>, rest: 
 }
 
 fn is_visible(c: Char) -> Bool { not c.is_space() and not c.is_unsafe_to_print() }
+
+// Unicode's Default_Ignorable_Code_Point, written out so as not to share a table with the code.
+fn is_ignorable(c: Char) -> Bool {
+  Int(c) is 0xad | 0x34f | 0x61c | 0x115f..=0x1160 | 0x17b4..=0x17b5 | 0x180b..=0x180f
+    or Int(c) is 0x200b..=0x200f | 0x202a..=0x202e | 0x2060..=0x206f | 0x3164 | 0xfe00..=0xfe0f
+    or Int(c) is 0xfeff | 0xffa0 | 0xfff0..=0xfff8 | 0x1bca0..=0x1bca3 | 0x1d173..=0x1d17a
+    or Int(c) is 0xe0000..=0xe0fff
+}
+
+test "just spaces, controls and ignorable characters go from a name's start, and only from there" {
+  for code in 0..=0x10ffff {
+    c = Char.of(u32(code)) else continue
+    inside = if c.is_unsafe_to_print() { ' ' } else { c }
+    start = if inside.is_space() or is_ignorable(c) { "" } else { "{c} {c} " }
+    expect "{fact("{c} {c} a{c}b", true)}" == "{start}a{inside}b: yes"
+  }
+}
