@@ -46,8 +46,8 @@ None.
 - A hope changes an unknown fact that costs nothing, and doesn't ask about it, since that takes
   fewer answers at the same cost.
 - The reason for a group that needs more parts than it has is one line, such as "at least 3 of 2: no".
-- An outline or a printed statement shows each line break or other control in a name as a space, and
-  drops any spaces at the name's start. Every call still takes and returns the exact name.
+- An outline or a printed statement shows each line break or other control in a name as a space, or
+  drops it if it's among the blanks at the name's start.
 - A closed route under an entry that would not help is left out with it, fixed facts and all, since
   they aren't what closed the route above.
 - A statement counts a group's part as unknown if that part's verdict is, even if it's ruled out.

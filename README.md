@@ -107,6 +107,10 @@ can `match` on it to show it your own way.
   Facts, changes, answers and questions are listed in the rule's order.
 - Names are compared exactly, so spell each condition one way. Two spellings that look alike, as when
   an é is one character or two, are two facts, and a plan could ask for one true and the other false.
+- At a name's start, an outline or a printed statement drops any run of spaces and of the characters
+  that Unicode calls default ignorable, such as U+200B. **Other characters that merely look blank are
+  shown as they are,** so a name that starts with U+2800, the blank Braille pattern, can seem to be
+  in another group. Every call still takes and returns the exact name.
 - In a reason, a failed at-least group prints with the rule's own count and number of parts, as in
   `at least 3 of 5: no`, over three parts that failed. To read those numbers, `match` on
   `:group(:short_of(count, size), parts)`. Read as a rule, that group needs one of the parts that it
@@ -236,10 +240,10 @@ it *sure*, if the rule has that outcome whatever the other facts are. meaning.st
 - **An outline** is a line for each fact, negation and group, in order and indented by its depth, with
   its own name or count and its own verdict. If the rule repeats a name, a group may show as unknown
   though the facts settle it.
-  - No name can put a line feed or a carriage return in it, or add an ordinary space to its indent.
-    But a name that starts with an invisible character, and then spaces, looks further indented.
-  - A name is shown exactly, unless it starts with a space of any kind, or has a line break, a
-    control or a mark that changes the text's direction.
+  - No name can put a line feed or a carriage return in it, or add to its indent a space of any kind
+    or a character that Unicode calls default ignorable.
+  - A name is shown exactly, unless it starts with one of those, or has a line break, a control or a
+    mark that changes the text's direction.
 
 ## What's only tested
 - That other ties go to a group's earlier parts. Random rules of up to 80 facts are compared with a
@@ -247,8 +251,8 @@ it *sure*, if the rule has that outcome whatever the other facts are. meaning.st
 - That the example asks only what still matters, and nothing twice, and that when it stops, no
   question that it didn't ask could lower the price.
 - That asking until there's no hope comes to an end, at the price that knowing every fact would give.
-- That a name which an outline can't show exactly keeps every visible character, and loses its other
-  line breaks, its controls and every kind of space at its start.
+- That a name which an outline can't show exactly loses its other line breaks and its controls, and
+  keeps all else but the blank run at its start. Every Unicode character is tried.
 - How a statement prints, and that the one for a no is the negated rule's for a yes.
 - That a fact which is given no cost is fixed, and the wording of the two failures.
 - That calls return, and how fast. test/large.stet runs a rule with a million facts, and one with

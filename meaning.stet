@@ -538,11 +538,13 @@ pub spec fn outline_of(rule: Rule, depth: Int) -> [[u8]] {
   [line_for(rule, depth)] + below
 }
 
-// Whether a name has no line break or other control in it, and doesn't start with a space.
+// Whether a name has no line break or other control in it, and doesn't start blank.
 pub spec fn is_plain(name: Str) -> Bool {
-  every at, c in name.chars.remaining() {
-    not c.is_unsafe_to_print() and not (at == 0 and c.is_space())
-  }
+  not starts_blank(name) and every c in name.chars.remaining() { not c.is_unsafe_to_print() }
+}
+
+pub spec fn starts_blank(text: Str) -> Bool {
+  text.chars.remaining().first() is some(c) and (c.is_space() or unicode.is_default_ignorable(c))
 }
 
 pub spec fn line_for(rule: Rule, depth: Int) -> [u8] {

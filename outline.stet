@@ -104,21 +104,26 @@ Standing is Shown {
   }
 }
 
-// Returns the name with a space for each line break or other control, and no space at its start.
+// Returns the name with a space for each line break or other control, and nothing blank at its
+// start.
 fn on_one_line(name: Str) -> Text {
   claim not result.bytes.has('\n') and not result.bytes.has('\r') and result.get(0) != ' '
+  claim not starts_blank(result)
   claim if is_plain(name) { result == name }
 
   var line = ""
   for c in name.chars {
+    invariant not starts_blank(line)
     invariant if is_plain(name) { line.bytes + _rest.bytes == name.bytes }
 
     shown = if c.is_unsafe_to_print() { ' ' } else { c }
-    if not (line.is_empty() and shown.is_space()) { line.push_char(shown) }
+    if not (line.is_empty() and is_blank(shown)) { line.push_char(shown) }
   }
 
   line
 }
+
+fn is_blank(c: Char) -> Bool { c.is_space() or unicode.is_default_ignorable(c) }
 
 fn in_words(truth: Truth) -> Str {
   known = truth else return "unknown"

@@ -3,6 +3,8 @@
 
 pub module
 
+import unicode
+
 part rules, meaning, search, questions, statement, outline
 part proofs/verdicts, proofs/questions, proofs/answers, proofs/reversals
 part proofs/reasons, proofs/shapes, proofs/plans, proofs/costs, proofs/rivals, proofs/order

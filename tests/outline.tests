@@ -88,9 +88,12 @@ const awkward: List<Text> = [
   "\u{1b}[A",
   "\u{85}",
   "\u{a0}",
+  "\u{ad}",
+  "\u{200b}",
   "\u{2028}",
   "\u{202e}",
   "\u{3000}",
+  "\u{feff}",
   ": yes",
   "a",
 ]
@@ -102,9 +105,9 @@ test "whatever its name, a fact is one line at its own depth" (picks: List<u8>, 
 
   shown = lines[2].strip_prefix("    ")?.strip_suffix(": no")?.char_list()
   expect shown is some(chars)
-    and chars.first()?.is_space() != true
+    and chars.first().map(is_blank) != true
     and not chars.any(c => c.is_unsafe_to_print())
-    and chars.filter(is_visible) == name.char_list().filter(is_visible)
+    and chars.filter(is_visible) == after_blanks(name).filter(is_visible)
 }
 
 test "a statement shows a name just as an outline does" (picks: List<u8>, rest: Text) {
@@ -115,6 +118,13 @@ test "a statement shows a name just as an outline does" (picks: List<u8>, rest: 
 }
 
 fn is_visible(c: Char) -> Bool { not c.is_space() and not c.is_unsafe_to_print() }
+
+fn is_blank(c: Char) -> Bool { not is_visible(c) or is_ignorable(c) }
+
+fn after_blanks(name: Str) -> List<Char> {
+  chars = name.char_list()
+  chars[(chars.find_where(c => not is_blank(c)) else chars.size)..]
+}
 
 // Unicode's Default_Ignorable_Code_Point, written out so as not to share a table with the code.
 fn is_ignorable(c: Char) -> Bool {
