@@ -565,3 +565,12 @@ pub spec fn line_for(rule: Rule, depth: Int) -> [u8] {
   ending = if truth == true { ": yes" } else if truth == false { ": no" } else { ": unknown" }
   "  ".repeat(depth) + subject + ending.bytes
 }
+
+// Whether the text has no control, no line or paragraph separator, and no mark that changes its
+// direction.
+pub spec fn is_safe_to_log(text: Str) -> Bool {
+  every c in text.chars.remaining() {
+    Int(c) is not (0..=0x1f | 0x7f..=0x9f | 0x2028 | 0x2029)
+      and Int(c) is not (0x61c | 0x200e | 0x200f | 0x202a..=0x202e | 0x2066..=0x2069)
+  }
+}

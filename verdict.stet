@@ -20,7 +20,11 @@ pub type Assessment { pub readonly rule: Rule }
 pub data RepeatedFact { name: Text }
 
 RepeatedFact is Shown {
-  fn text(self) -> Text { "the rule uses \"{@name}\" more than once" }
+  fn text(self) -> Text {
+    claim is_safe_to_log(result)
+
+    "the rule uses \"{@name}\" more than once"
+  }
 }
 
 pub fn Assessment.new(take rule: Rule) -> Assessment fails RepeatedFact {
@@ -293,7 +297,11 @@ pub fn Assessment.questions(self) -> List<Text> {
 pub data NoSuchFact { name: Text }
 
 NoSuchFact is Shown {
-  fn text(self) -> Text { "the rule has no fact called \"{@name}\"" }
+  fn text(self) -> Text {
+    claim is_safe_to_log(result)
+
+    "the rule has no fact called \"{@name}\""
+  }
 }
 
 // Records the answer to a question, or a change to a fact.
