@@ -37,6 +37,7 @@ None.
 20. The README's example asks me one question at a time, looks again after each answer, and never
     asks the same one twice, even if I don't know.
 21. My reason never shows a group with a count other than my rule's.
+22. No name can put a line break or a control in a failure's message.
 
 ## Other rules
 - The README's example asks about each unknown that could tip the verdict, even if the verdict would
@@ -48,6 +49,8 @@ None.
 - The reason for a group that needs more parts than it has is one line, such as "at least 3 of 2: no".
 - An outline or a printed statement shows each line break or other control in a name as a space, or
   drops it if it's among the blanks at the name's start.
+- A failure's message leaves a backslash as it is, so a name that spells out an escape reads the same
+  as one with that control in it.
 - A closed route under an entry that would not help is left out with it, fixed facts and all, since
   they aren't what closed the route above.
 - A statement counts a group's part as unknown if that part's verdict is, even if it's ruled out.

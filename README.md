@@ -111,6 +111,8 @@ can `match` on it to show it your own way.
   that Unicode calls default ignorable, such as U+200B. **Other characters that merely look blank are
   shown as they are,** so a name that starts with U+2800, the blank Braille pattern, can seem to be
   in another group. Every call still takes and returns the exact name.
+- A failure's message shows each line break, control or mark that changes the text's direction as an
+  escape, such as `\u{1b}`, and the rest of the name as it is. The failure's `name` is exact.
 - In a reason, a failed at-least group prints with the rule's own count and number of parts, as in
   `at least 3 of 5: no`, over three parts that failed. To read those numbers, `match` on
   `:group(:short_of(count, size), parts)`. Read as a rule, that group needs one of the parts that it
@@ -237,6 +239,8 @@ it *sure*, if the rule has that outcome whatever the other facts are. meaning.st
   the rule's order. Answering them all is enough to settle it.
 - **`set`** changes the truth of the fact with exactly that name, and nothing else. It fails exactly
   when there's no such fact, and then reports that name and changes nothing.
+- **A failure's message** has no line break, control or mark that changes the text's direction,
+  whatever the name.
 - **An outline** is a line for each fact, negation and group, in order and indented by its depth, with
   its own name or count and its own verdict. If the rule repeats a name, a group may show as unknown
   though the facts settle it.
@@ -254,7 +258,7 @@ it *sure*, if the rule has that outcome whatever the other facts are. meaning.st
 - That a name which an outline can't show exactly loses its other line breaks and its controls, and
   keeps all else but the blank run at its start. Every Unicode character is tried.
 - How a statement prints, and that the one for a no is the negated rule's for a yes.
-- That a fact which is given no cost is fixed, and the wording of the two failures.
+- That a fact which is given no cost is fixed, and the wording of the two failures, escapes included.
 - That calls return, and how fast. test/large.stet runs a rule with a million facts, and one with
   5,000 levels, or 50,000 for a statement. The stack's depth and the arithmetic on totals and depths
   are checked at run time, and would panic sooner than give a wrong answer.

@@ -1,4 +1,4 @@
-// Writes a rule, a reason or a statement for a person to read.
+// Writes a rule, a reason, a statement or a name for a person to read.
 
 part of verdict
 
@@ -124,6 +124,23 @@ fn on_one_line(name: Str) -> Text {
 }
 
 fn is_blank(c: Char) -> Bool { c.is_space() or unicode.is_default_ignorable(c) }
+
+// Returns the name with an escape, such as \u{1b}, for each line break, control or direction mark.
+fn with_escapes(name: Str) -> Text {
+  claim is_safe_to_log(result)
+
+  var shown = ""
+  for c in name.chars {
+    invariant is_safe_to_log(shown)
+
+    if needs_escape(c) { shown.add("\\u\{{Int(c).hex(1)}}") } else { shown.push_char(c) }
+  }
+
+  shown
+}
+
+// The private-use characters that std also calls unsafe to print are none of those.
+fn needs_escape(c: Char) -> Bool { c.is_unsafe_to_print() and Int(c) is not 0x10fe80..=0x10feff }
 
 fn in_words(truth: Truth) -> Str {
   known = truth else return "unknown"

@@ -23,7 +23,7 @@ RepeatedFact is Shown {
   fn text(self) -> Text {
     claim is_safe_to_log(result)
 
-    "the rule uses \"{@name}\" more than once"
+    "the rule uses \"{with_escapes(@name)}\" more than once"
   }
 }
 
@@ -300,7 +300,7 @@ NoSuchFact is Shown {
   fn text(self) -> Text {
     claim is_safe_to_log(result)
 
-    "the rule has no fact called \"{@name}\""
+    "the rule has no fact called \"{with_escapes(@name)}\""
   }
 }
 
