@@ -42,7 +42,8 @@ fn add_outline(rule: Rule, depth: Int, edit lines: List<Text>) -> Truth {
 
   prove truth == verdict_after(rule, [])
   prove as_bytes(lines) == opened + outline_of(rule, depth)[1..]
-  lines[at].add("{heading(rule, truth)}: {in_words(truth)}")
+  lines[at].add(heading(rule, truth))
+  lines[at].add(": {in_words(truth)}")
   truth
 }
 
