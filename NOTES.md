@@ -46,7 +46,7 @@ None.
 - Passing over a name that's known already, or isn't in the rule, has no effect and isn't refused.
 - A hope changes an unknown fact that costs nothing, and doesn't ask about it, since that takes
   fewer answers at the same cost.
-- The reason for a group that needs more parts than it has is one line, such as "at least 3 of 2: no".
+- The reason for a group that needs more parts than it has shows none of them.
 - An outline or a printed statement shows each line break or other control in a name as a space, or
   drops it if it's among the blanks at the name's start.
 - A failure's message leaves a backslash as it is, so a name that spells out an escape reads the same

@@ -107,10 +107,11 @@ can `match` on it to show it your own way.
   Facts, changes, answers and questions are listed in the rule's order.
 - Names are compared exactly, so spell each condition one way. Two spellings that look alike, as when
   an é is one character or two, are two facts, and a plan could ask for one true and the other false.
+  The same goes for names that only look alike once they're printed.
 - At a name's start, an outline or a printed statement drops any run of spaces and of the characters
-  that Unicode calls default ignorable, such as U+200B. **Other characters that merely look blank are
-  shown as they are,** so a name that starts with U+2800, the blank Braille pattern, can seem to be
-  in another group. Every call still takes and returns the exact name.
+  that Unicode calls default ignorable, such as U+200B. **Other characters that merely look blank
+  are shown as they are,** so a name that starts with U+2800, the blank Braille pattern, can seem to
+  be in another group. Every call still takes and returns the exact name.
 - A failure's message shows each line break, control or mark that changes the text's direction as an
   escape, such as `\u{1b}`, and the rest of the name as it is. The failure's `name` is exact.
 - In a reason, a failed at-least group prints with the rule's own count and number of parts, as in
@@ -122,7 +123,8 @@ can `match` on it to show it your own way.
 
 No call tries combinations of facts, and each takes under a second on a million of them. But `set`
 searches the rule each time, so 50,000 answers to a rule of 100,000 facts took 19 seconds. For that
-many, build the rule again.
+many, build the rule again. The example looks again after each answer, so asking tens of thousands
+of questions that way is slow too.
 
 The calls recurse, so nesting is limited by the stack: 200,000 levels worked in a Stet program, and
 500,000 panicked. Printing gives out sooner, since an outline or a statement grows with the square of
@@ -246,8 +248,8 @@ it *sure*, if the rule has that outcome whatever the other facts are. meaning.st
   though the facts settle it.
   - No name can put a line feed or a carriage return in it, or add to its indent a space of any kind
     or a character that Unicode calls default ignorable.
-  - A name is shown exactly, unless it starts with one of those, or has a line break, a control or a
-    mark that changes the text's direction.
+  - A name is shown exactly, unless it starts with one of those, or has a line break, a control, a
+    mark that changes the text's direction, or a private-use character from U+10FE80 to U+10FEFF.
 
 ## What's only tested
 - That other ties go to a group's earlier parts. Random rules of up to 80 facts are compared with a
@@ -255,8 +257,9 @@ it *sure*, if the rule has that outcome whatever the other facts are. meaning.st
 - That the example asks only what still matters, and nothing twice, and that when it stops, no
   question that it didn't ask could lower the price.
 - That asking until there's no hope comes to an end, at the price that knowing every fact would give.
-- That a name which an outline can't show exactly loses its other line breaks and its controls, and
-  keeps all else but the blank run at its start. Every Unicode character is tried.
+- That a name which an outline can't show exactly has a space for each of those breaks, controls,
+  marks and private-use characters, and keeps all else but the blank run at its start. Every Unicode
+  character is tried.
 - How a statement prints, and that the one for a no is the negated rule's for a yes.
 - That a fact which is given no cost is fixed, and the wording of the two failures, escapes included.
 - That calls return, and how fast. test/large.stet runs a rule with a million facts, and one with

@@ -48,7 +48,7 @@ test "a failed at-least group prints the rule's own count and size" {
     """
 }
 
-test "read as a rule, a failed group needs one of its parts, and gives its counts only while it fails" {
+test "as a rule, a failed group needs one of its parts, and shows its counts only while it fails" {
   var assessment = Assessment(reason_for(three_of_five()) else panic("there's no reason"))
   expect assessment.verdict() == false
   expect assessment.reason() == assessment.rule
