@@ -155,6 +155,42 @@ test "a hope may pay to settle a fact that was passed over, unless it's fixed" {
   expect assessment.reversal() == :depends_on(["banned"])
 }
 
+test "a hope of a no pays for a question that's passed over, and ends if that fact is fixed" {
+  assessment = Assessment(any_of([
+    fact("lease", true, cost: 400),
+    fact("reference", unknown, cost: 60),
+    fact("guarantor", unknown),
+  ]))
+
+  lease = Change { name: "lease", to: false, cost: 400 }
+  reference = Change { name: "reference", to: false, cost: 60 }
+  expect assessment.cheapest_way_to(true) == Plan { changes: [], total_cost: 0 }
+  expect assessment.hope_of(false)
+    == Hope { answers: [no("reference"), no("guarantor")], changes: [lease], total_cost: 400 }
+  expect assessment.hope_of(false, passing(["reference"]))
+    == Hope { answers: [no("guarantor")], changes: [lease, reference], total_cost: 460 }
+  expect assessment.hope_of(false, passing(["guarantor"])) is none
+}
+
+test "a hope may count on an unknown that the reversal doesn't depend on" {
+  owes = all_of([fact("in debt", unknown), fact("unpaid", true, cost: 10)])
+  assessment = Assessment(all_of([
+    fact("fee", false, cost: 50),
+    negated(any_of([fact("banned", unknown), owes])),
+    fact("adult", unknown),
+  ]))
+
+  expect assessment.questions().is_empty()
+  expect assessment.reversal() == :depends_on(["banned", "adult"])
+
+  answers: List<Answer> = [no("banned"), no("in debt"), yes("adult")]
+  expect assessment.hope_of(true) == Hope { answers, changes: [buy("fee", 50)], total_cost: 50 }
+
+  changes: List<Change> = [buy("fee", 50), Change { name: "unpaid", to: false, cost: 10 }]
+  expect assessment.hope_of(true, passing(["in debt"]))
+    == Hope { answers: [no("banned"), yes("adult")], changes, total_cost: 60 }
+}
+
 test "passing over a fact that's known, or isn't there, changes nothing" {
   assessment = Assessment(all_of([fact("adult", true), bond_or_form(9000, 1)]))
   expect assessment.hope_of(true, passing(["adult", "form", "Citizen", ""]))

@@ -1,4 +1,6 @@
-import verdict { Assessment, all_of, any_of, at_least, fact, negated, unknown }
+import verdict {
+  Assessment, Change, RepeatedFact, all_of, any_of, at_least, fact, negated, unknown,
+}
 
 test "a rule prints as an outline, with a verdict on each line" {
   rule = all_of([
@@ -32,6 +34,17 @@ test "an at-least group prints its own count, whatever its size" {
       a: yes
       b: unknown
       c: no
+    """
+}
+
+test "a rule that's refused for a repeat still prints, with each use as a separate fact" {
+  rule = any_of([fact("a", unknown), negated(fact("a", unknown))])
+  expect Assessment(rule) fails RepeatedFact { name: "a" }
+  expect "{rule}" == """
+    any of these: unknown
+      a: unknown
+      not this: unknown
+        a: unknown
     """
 }
 
@@ -75,6 +88,15 @@ test "nor do invisible characters among those spaces" {
   expect statement.requirement is :group(group)
     and group.unmet[0].requirement is :fact(entry)
     and entry.name == name
+}
+
+test "a name that's all blank prints as nothing, and a plan still has it exactly" {
+  name = " \u{200b}\t"
+  assessment = Assessment(all_of([fact(name, false, cost: 5)]))
+  expect "{assessment.rule}".lines()[1] == "  : no"
+  expect assessment.statement_for(true) is some(statement)
+    and "{statement}".lines()[1] == "  : needs yes, is no (costs 5)"
+  expect assessment.cheapest_way_to(true)?.changes == [Change { name, to: true, cost: 5 }]
 }
 
 // What might be mistaken for the outline's own layout, by a person or by a terminal.

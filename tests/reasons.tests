@@ -87,6 +87,24 @@ test "a failed group under a not prints its counts, and a met one prints as in t
     """
 }
 
+test "a failed group inside another prints its own count and size" {
+  rule = at_least(2, [
+    at_least(2, [fact("a", false), fact("b", false), fact("c", true)]),
+    fact("d", true),
+    negated(at_least(1, [fact("e", true), fact("f", false)])),
+  ])
+
+  expect printed_reason(rule) == """
+    at least 2 of 3: no
+      at least 2 of 3: no
+        a: no
+        b: no
+      not this: no
+        at least 1 of these: yes
+          e: yes
+    """
+}
+
 test "an unknown verdict has no reason" {
   expect reason_for(all_of([fact("a", true), fact("b", unknown)])) is none
 }

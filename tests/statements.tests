@@ -152,6 +152,21 @@ test "a rule that's met has a statement for a no" {
     """
 }
 
+test "a statement for a no prices the unknowns that would have to be no as well" {
+  assessment = Assessment(any_of([
+    fact("lease", true, cost: 400),
+    fact("reference", unknown, cost: 60),
+    fact("guarantor", unknown),
+  ]))
+
+  expect printed(assessment, false) == """
+    needs 3 of 3, has 0, 2 unknown (not sure, 400 at best)
+      lease: needs no, is yes (costs 400)
+      reference: needs no, is unknown (costs 60, or 0 at best)
+      guarantor: needs no, is unknown (not sure, 0 at best)
+    """
+}
+
 test "an unknown verdict has a statement for each outcome" {
   assessment = Assessment(negated(at_least(2, [
     fact("late in May", true, cost: 30),
@@ -280,5 +295,16 @@ test "with every route closed, what wouldn't help stays if the fixed facts would
     needs 2 of 2, has 0, 1 unknown (ruled out)
       employed: needs no, is yes (ruled out)
       retired: needs no, is unknown (would not help)
+    """
+}
+
+test "in a whole statement, a fixed fact is ruled out even under a group that would not help" {
+  papers = any_of([fact("born here", false), fact("permit", false, cost: 60)])
+  expect printed(Assessment(all_of([fact("veteran", false), papers]))) == """
+    needs 2 of 2, has 0 (ruled out)
+      veteran: needs yes, is no (ruled out)
+      needs 1 of 2, has 0 (would not help)
+        born here: needs yes, is no (ruled out)
+        permit: needs yes, is no (would not help)
     """
 }
