@@ -364,22 +364,24 @@ pub spec fn could_open_a_way(name: Text, outcome: Bool, rule: Rule) -> Bool {
   any world: World { way_hangs_on(name, outcome, rule, world) }
 }
 
-// Whether the statement is the whole one less what wouldn't help, or else the whole one, just where
-// the shorter would hide something.
+// Whether the statement is the whole one without what would not help, or else the whole one, just
+// where leaving that out would hide something.
 pub spec fn is_cut_from(statement: Statement, whole: Statement, rule: Rule, outcome: Bool) -> Bool {
+  rest = without_what_would_not_help(whole)
   is_entry_for(whole, rule, outcome, false)
-    and statement
-      == if hides_nothing(shortened(whole), rule, outcome) { shortened(whole) } else { whole }
+    and statement == if hides_nothing(rest, rule, outcome) { rest } else { whole }
 }
 
 // The same entry, less those under it that would not help, each with everything under it.
-pub spec fn shortened(entry: Statement) -> Statement {
+pub spec fn without_what_would_not_help(entry: Statement) -> Statement {
   :group(group) = entry.requirement else return entry
-  unmet = group.unmet.map(part => shortened(part)).filter(part => is_worth_listing(part))
+  unmet = group.unmet
+    .map(part => without_what_would_not_help(part))
+    .filter(part => not would_not_help(part))
   Statement { ..entry, requirement: :group(PartsNeeded { ..group, unmet }) }
 }
 
-pub spec fn is_worth_listing(entry: Statement) -> Bool { entry.standing is not :would_not_help }
+pub spec fn would_not_help(entry: Statement) -> Bool { entry.standing is :would_not_help }
 
 // Whether the outcome would be sure if every fact in the statement became what it needs to be,
 // unless no facts at all could give it.
@@ -574,3 +576,8 @@ pub spec fn is_safe_to_log(text: Str) -> Bool {
       and Int(c) is not (0x61c | 0x200e | 0x200f | 0x202a..=0x202e | 0x2066..=0x2069)
   }
 }
+
+// Earlier names for some of these terms, kept so that a caller's own claims still build.
+pub spec fn shortened(entry: Statement) -> Statement { without_what_would_not_help(entry) }
+
+pub spec fn is_worth_listing(entry: Statement) -> Bool { not would_not_help(entry) }

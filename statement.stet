@@ -1,4 +1,5 @@
-// Finds every requirement that stands in the way of an outcome, and what each would cost.
+// Finds every requirement that stands in the way of an outcome, and what each would cost. That
+// makes the whole statement, and would_not_help.stet then leaves parts of it out.
 
 part of verdict
 
@@ -12,7 +13,7 @@ pub type Requirement = fact(FactNeeded) | group(PartsNeeded)
 pub data FactNeeded { name: Text, needed: Bool, truth: Truth }
 
 // A group needs `needed` of its `size` parts. `unmet` has an entry for each part that isn't met,
-// whether it failed or is unknown, in the rule's order, unless it's left out because it wouldn't
+// whether it failed or is unknown, in the rule's order, unless it's left out because it would not
 // help. The counts are of all the parts, shown or not.
 pub data PartsNeeded {
   needed: Int,
@@ -59,8 +60,9 @@ fn Requirement.is_unknown(self) -> Bool {
   }
 }
 
-// Returns none if the rule already has the outcome. A group's costs come from its parts' entries,
-// since a search for each entry would take the square of the rule's depth.
+// Returns the whole statement, with what would not help marked but still there, or none if the rule
+// already has the outcome. A group's costs come from its parts' entries, since a search for each
+// entry would take the square of the rule's depth.
 fn find_unmet(rule: Rule, outcome: Bool) -> Statement? {
   claim (result is none) == (verdict_after(rule, []) == outcome)
   claim if result is some(entry) { is_entry_for(entry, rule, outcome, false) }
@@ -86,7 +88,7 @@ fn find_unmet(rule: Rule, outcome: Bool) -> Statement? {
       }
 
       proof entries_are_counted(unmet, parts, parts.size, outcome, false)
-      proof entries_stay_without_prices(unmet, parts, parts.size, outcome)
+      proof marked_entries_are_barred(unmet, parts, parts.size, outcome)
       proof group_costs_what_is_unmet(unmet, quorum, parts, outcome)
       group_entry(quorum.parts_needed(parts.size, outcome), parts.size, unmet)
     }
@@ -116,7 +118,7 @@ fn group_entry(needed: Int, size: Size, take unmet: List<Statement>) -> Statemen
     total_of_lowest(at_best, needed - met_count),
   )
 
-  if standing is :ruled_out { withdraw_prices(edit unmet) }
+  if standing is :ruled_out { mark_what_would_not_help(edit unmet) }
 
   Statement {
     requirement: :group(PartsNeeded { needed, size, met_count, unknown_count, unmet }),
@@ -133,82 +135,4 @@ fn total_of_lowest(take costs: List<i128>, count: Int) -> i128? {
   costs.sort()
   proof lowest_come_first(old costs, costs, count)
   costs[..count].sum()
-}
-
-// Marks these entries, and all those under them, as being under one that's ruled out.
-// allow(deep-input): it goes only as deep as the rule that the caller built
-fn withdraw_prices(edit entries: List<Statement>) {
-  claim terminates
-  claim entries == (old entries).map(entry => without_prices(entry))
-
-  for edit entry in entries {
-    // What's under such an entry is marked already. Skipping it means that none is marked twice.
-    if entry.standing is :ruled_out { continue }
-
-    entry.standing = :would_not_help
-    if edit entry.requirement is :group(group) { withdraw_prices(edit group.unmet) }
-  }
-}
-
-// Returns whether a statement's facts are enough for its outcome only with those that wouldn't
-// help. Without them, it would seem that the fixed facts were all that stood in the way.
-fn needs_unhelpful(whole: Statement) -> Bool {
-  whole.standing is :ruled_out and remedy(whole) is :unhelpful_too
-}
-
-// Which of an entry's facts would have to become what they need to be, for it to be met.
-type Remedy = helpful_only | unhelpful_too | no_facts
-
-fn remedy(entry: Statement) -> Remedy {
-  claim result == remedy_of(entry)
-
-  // An entry that wouldn't help could be met, so there's no need to look under it.
-  if entry.standing is :would_not_help { return :unhelpful_too }
-  :group(group) = entry.requirement else return :helpful_only
-
-  var by_helpful = 0, by_all = 0
-  for part in group.unmet {
-    found = remedy(part)
-    if found is :helpful_only { by_helpful += 1 }
-    if found is not :no_facts { by_all += 1 }
-  }
-
-  short = group.needed - group.met_count
-  if by_helpful >= short { return :helpful_only }
-  if by_all >= short { :unhelpful_too } else { :no_facts }
-}
-
-// Removes the entries that wouldn't help, at any depth, each with everything under it.
-// allow(deep-input): it goes only as deep as the rule that the caller built
-fn leave_out_unhelpful(edit entry: Statement) {
-  claim terminates
-  claim entry == shortened(old entry)
-
-  if edit entry.requirement is :group(group) { leave_out_among(edit group.unmet) }
-}
-
-// Most groups have none to remove, and are spared a second pass over their entries.
-// allow(deep-input): it goes only as deep as the rule that the caller built
-fn leave_out_among(edit entries: List<Statement>) {
-  claim terminates
-  claim entries
-    == (old entries).map(entry => shortened(entry)).filter(entry => is_worth_listing(entry))
-
-  var has_unhelpful = false
-  for at, edit entry in entries {
-    invariant has_unhelpful == (old entries)[..at].any(done => not is_worth_listing(done))
-    invariant entries
-      == (old entries)[..at].map(done => shortened_if_kept(done)) + (old entries)[at..]
-
-    if entry.standing is :would_not_help {
-      has_unhelpful = true
-    } else {
-      leave_out_unhelpful(edit entry)
-    }
-  }
-
-  proof dropped_entries_need_no_shortening(old entries)
-  if has_unhelpful {
-    entries.retain(entry => entry.standing is not :would_not_help)
-  }
 }

@@ -5,10 +5,10 @@ pub module
 
 import unicode
 
-part rules, meaning, search, questions, statement, outline
+part rules, meaning, search, questions, statement, would_not_help, outline
 part proofs/verdicts, proofs/questions, proofs/answers, proofs/reversals
 part proofs/reasons, proofs/shapes, proofs/plans, proofs/costs, proofs/rivals, proofs/order
-part proofs/hopes, proofs/entries, proofs/standings, proofs/help, proofs/shortening
+part proofs/hopes, proofs/entries, proofs/standings, proofs/help, proofs/would_not_help
 part proofs/routes
 
 // A rule that has been checked to use each condition once. Every answer relies on that, because it
@@ -229,7 +229,7 @@ pub fn Assessment.reversal(self) -> Reversal {
 }
 
 // Returns all that stands in the way of `outcome`, where a reason gives just one ground. Returns
-// none if that's the verdict already. It leaves out what wouldn't help, unless the whole rule is
+// none if that's the verdict already. It leaves out what would not help, unless the whole rule is
 // ruled out and would need some of that as well as other fixed facts. Before you show its prices,
 // see whether `hope_of` has questions that could lower them.
 pub fn Assessment.statement_for(self, outcome: Bool) -> Statement? {
@@ -268,10 +268,12 @@ pub fn Assessment.statement_for(self, outcome: Bool) -> Statement? {
   proof statement_hides_nothing(found, @rule, outcome)
   var statement = try found
   spec whole = statement
-  proof remedy_tells_what_would_be_hidden(whole, @rule, outcome)
-  proof shortening_keeps_prices(whole, @rule, outcome, false)
+  proof when_leaving_out_hides_nothing(whole, @rule, outcome)
+  proof leaving_out_keeps_prices(whole, @rule, outcome, false)
   proof closed_routes_show_why(whole, @rule, outcome, false, facts_in(@rule))
-  if not needs_unhelpful(statement) { leave_out_unhelpful(edit statement) }
+
+  // would_not_help.stet sets out the steps, and why these entries were made at all.
+  if not must_keep_what_would_not_help(statement) { leave_out_what_would_not_help(edit statement) }
   statement
 }
 

@@ -2,41 +2,42 @@
 
 part of verdict
 
-spec fn without_prices(entry: Statement) -> Statement {
+// An entry as it is under a group that's ruled out.
+spec fn marked(entry: Statement) -> Statement {
   if entry.standing is :ruled_out { return entry }
   requirement: Requirement = match entry.requirement {
     :fact(_) => entry.requirement
     :group(group) => {
-      :group(PartsNeeded { ..group, unmet: group.unmet.map(part => without_prices(part)) })
+      :group(PartsNeeded { ..group, unmet: group.unmet.map(part => marked(part)) })
     }
   }
 
   Statement { requirement, standing: :would_not_help }
 }
 
-proof fn entry_stays_without_prices(entry: Statement, rule: Rule, outcome: Bool) {
+proof fn marked_entry_is_barred(entry: Statement, rule: Rule, outcome: Bool) {
   require is_entry_for(entry, rule, outcome, false)
-  claim is_entry_for(without_prices(entry), rule, outcome, true)
+  claim is_entry_for(marked(entry), rule, outcome, true)
 
   if entry.standing is :ruled_out and rule is :group(_, _) { return }
   if rule is :negated(inner) {
-    entry_stays_without_prices(entry, inner, not outcome)
+    marked_entry_is_barred(entry, inner, not outcome)
   } else if rule is :group(_, parts) and entry.requirement is :group(group) {
-    entries_stay_without_prices(group.unmet, parts, parts.size, outcome)
+    marked_entries_are_barred(group.unmet, parts, parts.size, outcome)
   }
 }
 
-proof fn entries_stay_without_prices(entries: [Statement], parts: [Rule], end: Int, outcome: Bool) {
+proof fn marked_entries_are_barred(entries: [Statement], parts: [Rule], end: Int, outcome: Bool) {
   require 0 <= end <= parts.size, are_entries_for(entries, parts, end, outcome, false)
-  claim are_entries_for(entries.map(entry => without_prices(entry)), parts, end, outcome, true)
+  claim are_entries_for(entries.map(entry => marked(entry)), parts, end, outcome, true)
 
   if end == 0 { return }
   if verdict_after(parts[end - 1], []) == outcome {
-    entries_stay_without_prices(entries, parts, end - 1, outcome)
+    marked_entries_are_barred(entries, parts, end - 1, outcome)
   } else {
     last = entries.size - 1
-    entry_stays_without_prices(entries[last], parts[end - 1], outcome)
-    entries_stay_without_prices(entries[..last], parts, end - 1, outcome)
+    marked_entry_is_barred(entries[last], parts[end - 1], outcome)
+    marked_entries_are_barred(entries[..last], parts, end - 1, outcome)
   }
 }
 

@@ -1,4 +1,4 @@
-// Why a closed route shows the fixed facts that closed it, whether or not it's shortened.
+// Why a closed route shows the fixed facts that closed it, with or without what would not help.
 
 part of verdict
 
@@ -11,7 +11,8 @@ proof fn closed_routes_show_why(
 ) {
   require is_entry_for(entry, rule, outcome, is_barred)
   require every fact in facts_in(rule) { facts.has(fact) }
-  claim shows_what_closed_it(entry, facts) and shows_what_closed_it(shortened(entry), facts)
+  claim shows_what_closed_it(entry, facts)
+    and shows_what_closed_it(without_what_would_not_help(entry), facts)
   claim (entry.standing is :ruled_out) == is_closed_to(outcome, rule)
 
   hoping_costs_no_more(rule, outcome)
@@ -39,9 +40,9 @@ proof fn closed_parts_show_why(
   spec closed =
     end - parts[..end].count(part => lowest_cost(part, outcome, fully_hopeful) is not none)
   claim entries.count(entry => entry.standing is :ruled_out) == closed
-  claim all_shortened(entries).count(entry => entry.standing is :ruled_out) == closed
+  claim entries_left(entries).count(entry => entry.standing is :ruled_out) == closed
   claim every entry in entries { shows_what_closed_it(entry, facts) }
-  claim every entry in all_shortened(entries) { shows_what_closed_it(entry, facts) }
+  claim every entry in entries_left(entries) { shows_what_closed_it(entry, facts) }
 
   if end == 0 { return }
   if verdict_after(parts[end - 1], []) == outcome {

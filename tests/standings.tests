@@ -78,10 +78,10 @@ fn plain_statement(
   Statement { requirement, standing }
 }
 
-fn plain_shortened(entry: Statement) -> Statement? {
+fn plain_without_what_would_not_help(entry: Statement) -> Statement? {
   if entry.standing is :would_not_help { return none }
   :group(group) = entry.requirement else return entry
-  unmet = group.unmet.filter_map(plain_shortened)
+  unmet = group.unmet.filter_map(plain_without_what_would_not_help)
   Statement { ..entry, requirement: :group(PartsNeeded { ..group, unmet }) }
 }
 
@@ -96,7 +96,7 @@ fn with_truths(rule: Rule, truth_of: fn(Fact) -> Bool?) -> Rule {
 // What wouldn't help is left out, unless that would keep something from the person who reads it.
 fn expected_statement(rule: Rule, look_at: fn(Rule) -> Findings) -> Statement? {
   whole = try plain_statement(rule, false, false, look_at)
-  short = plain_shortened(whole) else panic("nothing is above the top")
+  short = plain_without_what_would_not_help(whole) else panic("nothing is above the top")
   listed = facts_needed(entries_in(short))
   mended = with_truths(rule, fact => {
     listed.first_where(need => need.name == fact.name)?.truth else fact.truth

@@ -1,42 +1,44 @@
-// Why leaving out what wouldn't help keeps every price, and why it's done just when it would hide
-// nothing.
+// Why leaving out what would not help keeps every price, and why it's done just when it would
+// hide nothing.
 
 part of verdict
 
-spec fn all_shortened(entries: [Statement]) -> [Statement] {
-  entries.map(entry => shortened(entry)).filter(entry => is_worth_listing(entry))
+// What remains of a group's entries, once what would not help is left out.
+spec fn entries_left(entries: [Statement]) -> [Statement] {
+  entries
+    .map(entry => without_what_would_not_help(entry))
+    .filter(entry => not would_not_help(entry))
 }
 
-spec fn shortened_if_kept(entry: Statement) -> Statement {
-  if is_worth_listing(entry) { shortened(entry) } else { entry }
+// An entry as the loop in `leave_out_what_would_not_help` leaves it.
+spec fn after_visit(entry: Statement) -> Statement {
+  if would_not_help(entry) { entry } else { without_what_would_not_help(entry) }
 }
 
-proof fn dropped_entries_need_no_shortening(entries: [Statement]) {
-  claim all_shortened(entries)
-    == entries.map(entry => shortened_if_kept(entry)).filter(entry => is_worth_listing(entry))
+proof fn marked_entries_need_no_visit(entries: [Statement]) {
+  claim entries_left(entries)
+    == entries.map(entry => after_visit(entry)).filter(entry => not would_not_help(entry))
 
-  if entries.size > 0 {
-    dropped_entries_need_no_shortening(entries[..entries.size - 1])
-  }
+  if entries.size > 0 { marked_entries_need_no_visit(entries[..entries.size - 1]) }
 }
 
-proof fn shortening_keeps_prices(entry: Statement, rule: Rule, outcome: Bool, is_barred: Bool) {
+proof fn leaving_out_keeps_prices(entry: Statement, rule: Rule, outcome: Bool, is_barred: Bool) {
   require is_entry_for(entry, rule, outcome, is_barred)
-  claim priced_names(shortened(entry)) == priced_names(entry)
-  claim prices_lead_to_facts(shortened(entry))
-  claim priced_lines(shortened(entry)) == priced_lines(entry)
+  claim priced_names(without_what_would_not_help(entry)) == priced_names(entry)
+  claim prices_lead_to_facts(without_what_would_not_help(entry))
+  claim priced_lines(without_what_would_not_help(entry)) == priced_lines(entry)
   claim if is_barred { priced_lines(entry).size == 0 }
 
   priced_names_are_open(entry, rule, outcome, is_barred)
   if rule is :negated(inner) {
-    shortening_keeps_prices(entry, inner, not outcome, is_barred)
+    leaving_out_keeps_prices(entry, inner, not outcome, is_barred)
   } else if rule is :group(_, parts) and entry.requirement is :group(group) {
     spec are_barred = is_barred or entry.standing is :ruled_out
-    shortened_parts_keep_prices(group.unmet, parts, parts.size, outcome, are_barred)
+    entries_left_keep_prices(group.unmet, parts, parts.size, outcome, are_barred)
   }
 }
 
-proof fn shortened_parts_keep_prices(
+proof fn entries_left_keep_prices(
   entries: [Statement],
   parts: [Rule],
   end: Int,
@@ -44,43 +46,49 @@ proof fn shortened_parts_keep_prices(
   is_barred: Bool,
 ) {
   require 0 <= end <= parts.size, are_entries_for(entries, parts, end, outcome, is_barred)
-  claim all_shortened(entries).flat_map(entry => priced_names(entry))
+  claim entries_left(entries).flat_map(entry => priced_names(entry))
     == entries.flat_map(entry => priced_names(entry))
-  claim every entry in all_shortened(entries) { prices_lead_to_facts(entry) }
-  claim all_shortened(entries).flat_map(entry => priced_lines(entry))
+  claim every entry in entries_left(entries) { prices_lead_to_facts(entry) }
+  claim entries_left(entries).flat_map(entry => priced_lines(entry))
     == entries.flat_map(entry => priced_lines(entry))
   claim if is_barred { entries.flat_map(entry => priced_lines(entry)).size == 0 }
 
   if end == 0 { return }
   if verdict_after(parts[end - 1], []) == outcome {
-    shortened_parts_keep_prices(entries, parts, end - 1, outcome, is_barred)
+    entries_left_keep_prices(entries, parts, end - 1, outcome, is_barred)
   } else {
     last = entries.size - 1
     priced_names_are_open(entries[last], parts[end - 1], outcome, is_barred)
-    shortening_keeps_prices(entries[last], parts[end - 1], outcome, is_barred)
-    shortened_parts_keep_prices(entries[..last], parts, end - 1, outcome, is_barred)
+    leaving_out_keeps_prices(entries[last], parts[end - 1], outcome, is_barred)
+    entries_left_keep_prices(entries[..last], parts, end - 1, outcome, is_barred)
   }
 }
 
-spec fn remedy_of(entry: Statement) -> Remedy {
-  if entry.standing is :would_not_help { return :unhelpful_too }
-  :group(group) = entry.requirement else return :helpful_only
+spec fn how_it_can_be_met(entry: Statement) -> CanBeMet {
+  if entry.standing is :would_not_help { return :only_with_what_would_not_help }
+  :group(group) = entry.requirement else return :without_what_would_not_help
   short = group.needed - group.met_count
-  if group.unmet.count(part => remedy_of(part) is :helpful_only) >= short { return :helpful_only }
-  if group.unmet.count(part => remedy_of(part) is not :no_facts) >= short { return :unhelpful_too }
-  :no_facts
+  if group.unmet.count(part => how_it_can_be_met(part) is :without_what_would_not_help) >= short {
+    return :without_what_would_not_help
+  }
+
+  if group.unmet.count(part => how_it_can_be_met(part) is not :not_at_all) >= short {
+    return :only_with_what_would_not_help
+  }
+
+  :not_at_all
 }
 
 spec fn is_closed_to(outcome: Bool, rule: Rule) -> Bool {
   lowest_cost(rule, outcome, fully_hopeful) is none
 }
 
-// Whether a requirement has no entry in a shortened statement.
+// Whether a requirement has no entry, once what would not help is left out.
 spec fn is_left_out(rule: Rule, outcome: Bool, is_barred: Bool) -> Bool {
   verdict_after(rule, []) == outcome or (is_barred and not is_closed_to(outcome, rule))
 }
 
-// The needs that a shortened statement lists.
+// The needs that a statement lists, once what would not help is left out.
 spec fn listed_needs(rule: Rule, outcome: Bool, is_barred: Bool) -> [Need] {
   if is_left_out(rule, outcome, is_barred) { return [] }
   match rule {
@@ -140,9 +148,10 @@ spec fn as_answers(all: [Need]) -> [Answer] {
 proof fn entry_tells_what_is_listed(entry: Statement, rule: Rule, outcome: Bool, is_barred: Bool) {
   require is_entry_for(entry, rule, outcome, is_barred)
   claim as_answers(listed_needs(rule, outcome, is_barred))
-    == if is_worth_listing(entry) { facts_needed(shortened(entry)) } else { [] }
-  claim (remedy_of(entry) is :helpful_only) == lists_enough(rule, outcome, is_barred)
-  claim (remedy_of(entry) is :no_facts) != can_be_met(rule, outcome)
+    == if would_not_help(entry) { [] } else { facts_needed(without_what_would_not_help(entry)) }
+  claim (how_it_can_be_met(entry) is :without_what_would_not_help)
+    == lists_enough(rule, outcome, is_barred)
+  claim (how_it_can_be_met(entry) is :not_at_all) != can_be_met(rule, outcome)
     or lists_enough(rule, outcome, is_barred)
   claim if lists_enough(rule, outcome, is_barred) { can_be_met(rule, outcome) }
 
@@ -166,12 +175,13 @@ proof fn entries_tell_what_is_listed(
   require 0 <= end <= parts.size, are_entries_for(entries, parts, end, outcome, is_barred)
 
   spec met = parts[..end].count(part => verdict_after(part, []) == outcome)
-  spec by_helpful = entries.count(entry => remedy_of(entry) is :helpful_only)
-  spec by_all = entries.count(entry => remedy_of(entry) is not :no_facts)
+  spec met_without =
+    entries.count(entry => how_it_can_be_met(entry) is :without_what_would_not_help)
+  spec met_with = entries.count(entry => how_it_can_be_met(entry) is not :not_at_all)
   claim as_answers(parts[..end].flat_map(part => listed_needs(part, outcome, is_barred)))
-    == all_shortened(entries).flat_map(entry => facts_needed(entry))
-  claim met + by_helpful == parts[..end].count(part => lists_enough(part, outcome, is_barred))
-  claim met + by_all == parts[..end].count(part => can_be_met(part, outcome))
+    == entries_left(entries).flat_map(entry => facts_needed(entry))
+  claim met + met_without == parts[..end].count(part => lists_enough(part, outcome, is_barred))
+  claim met + met_with == parts[..end].count(part => can_be_met(part, outcome))
 
   if end == 0 { return }
   if verdict_after(parts[end - 1], []) == outcome {
@@ -358,10 +368,11 @@ proof fn enough_means_sure(rule: Rule, outcome: Bool) {
   }
 }
 
-proof fn remedy_tells_what_would_be_hidden(whole: Statement, rule: Rule, outcome: Bool) {
+proof fn when_leaving_out_hides_nothing(whole: Statement, rule: Rule, outcome: Bool) {
   require names_differ(facts_in(rule)), is_entry_for(whole, rule, outcome, false)
-  claim hides_nothing(shortened(whole), rule, outcome) == (remedy_of(whole) is not :unhelpful_too)
-  claim whole.standing is :ruled_out or remedy_of(whole) is :helpful_only
+  claim hides_nothing(without_what_would_not_help(whole), rule, outcome)
+    == (how_it_can_be_met(whole) is not :only_with_what_would_not_help)
+  claim whole.standing is :ruled_out or how_it_can_be_met(whole) is :without_what_would_not_help
 
   hoping_costs_no_more(rule, outcome)
   open_rule_lists_enough(rule, outcome)
