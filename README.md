@@ -184,7 +184,7 @@ requirement alone, as if it were the whole rule, with no question passed over.
 
 ## What's proved
 These hold for every call that returns, on a rule of any size. Some facts *force* an outcome, or make
-it *sure*, if the rule has that outcome whatever the other facts are. meaning.stet defines the terms.
+it *sure*, if the rule has that outcome whatever the other facts are. meaning/ defines the terms.
 - **Building.** Each builder keeps the facts that it's given, and means what its name says.
 - **Repeats.** A rule is accepted exactly when no name appears twice in it. A refusal names the first
   fact that repeats an earlier one.

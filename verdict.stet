@@ -5,7 +5,15 @@ pub module
 
 import unicode
 
-part rules, meaning, search, questions, statement, would_not_help, outline
+// The code.
+part rules, search, questions, statement, would_not_help, outline
+
+// The terms that the claims use. Read meaning/rules.stet first.
+part meaning/rules, meaning/reasons, meaning/questions, meaning/plans, meaning/hopes
+part meaning/reversals, meaning/costs, meaning/statements, meaning/outlines, meaning/names
+part meaning/former_names
+
+// Why the claims hold. You needn't read these to know what's claimed.
 part proofs/verdicts, proofs/questions, proofs/answers, proofs/reversals
 part proofs/reasons, proofs/shapes, proofs/plans, proofs/costs, proofs/rivals, proofs/order
 part proofs/hopes, proofs/entries, proofs/standings, proofs/help, proofs/would_not_help
