@@ -156,7 +156,7 @@ pub fn Assessment.hope_of(self, outcome: Bool, passed_over: Set<Text> = Set()) -
   claim if result is some(hope) {
     could_work(hope, outcome, @rule)
       and not hope.answers.is_empty()
-      and avoid(hope.answers, passed_over)
+      and none_is_passed_over(hope.answers, passed_over)
   }
 
   claim if result is some(hope) {

@@ -34,7 +34,7 @@ pub spec fn could_work(hope: Hope, outcome: Bool, rule: Rule) -> Bool {
 }
 
 // Whether none of the answers is to a question that was passed over.
-pub spec fn avoid(answers: [Answer], passed_over: Set<Text>) -> Bool {
+pub spec fn none_is_passed_over(answers: [Answer], passed_over: Set<Text>) -> Bool {
   every answer in answers { not passed_over.has(answer.name) }
 }
 
@@ -56,7 +56,8 @@ pub spec fn is_no_worse(hope: Hope, answers: [Answer], changes: [Change]) -> Boo
 pub spec fn none_is_better(hope: Hope, outcome: Bool, rule: Rule, passed_over: Set<Text>) -> Bool {
   every answers: List<Answer> {
     every changes: List<Change> {
-      if could_lead_to(outcome, answers, changes, rule) and avoid(answers, passed_over) {
+      if could_lead_to(outcome, answers, changes, rule)
+          and none_is_passed_over(answers, passed_over) {
         is_no_worse(hope, answers, changes)
       }
     }
@@ -87,7 +88,8 @@ pub spec fn beats_every_way(total: Int, outcome: Bool, rule: Rule) -> Bool {
 pub spec fn asking_saves_nothing(outcome: Bool, rule: Rule, passed_over: Set<Text>) -> Bool {
   every answers: List<Answer> {
     every changes: List<Change> {
-      if could_lead_to(outcome, answers, changes, rule) and avoid(answers, passed_over) {
+      if could_lead_to(outcome, answers, changes, rule)
+          and none_is_passed_over(answers, passed_over) {
         any sure: List<Change> {
           is_a_way_to(outcome, sure, rule)
             and sure.sum(change => change.cost) <= changes.sum(change => change.cost)

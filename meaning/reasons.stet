@@ -22,7 +22,7 @@ pub spec fn is_pruned_from(pruned: Rule, rule: Rule, outcome: Bool) -> Bool {
     :negated(inner) => pruned is :negated(kept) and is_pruned_from(kept, inner, not outcome)
     :group(quorum, parts) => pruned is :group(shown, kept)
       and keeps_its_count(shown, quorum, parts.size, outcome)
-      and kept.size == parts_to_keep(quorum, parts.size, outcome)
+      and kept.size == parts_required(quorum, parts.size, outcome)
       and are_pruned_from(kept, parts, parts.size, outcome)
   }
 }

@@ -25,7 +25,8 @@ pub spec fn threshold(quorum: Quorum, size: Int) -> Int {
   }
 }
 
-pub spec fn parts_to_keep(quorum: Quorum, size: Int, outcome: Bool) -> Int {
+// How many of a group's `size` parts have to have the outcome, for the group to have it.
+pub spec fn parts_required(quorum: Quorum, size: Int, outcome: Bool) -> Int {
   if outcome { threshold(quorum, size) } else { max(size - threshold(quorum, size) + 1, 0) }
 }
 
@@ -78,5 +79,20 @@ pub spec fn is_possible(world: World, facts: [Fact], changes: [Change]) -> Bool 
 pub spec fn forces(facts: [Fact], changes: [Change], rule: Rule, outcome: Bool) -> Bool {
   every world: World {
     if is_possible(world, facts, changes) { is_met(rule, world) == outcome }
+  }
+}
+
+// The verdict from the bottom up, once the changes are made. If no name is repeated, that's just
+// what the facts force, as `verdict_is_exact` proves.
+spec fn verdict_after(rule: Rule, changes: [Change]) -> Truth {
+  match rule {
+    :fact(fact) => truth_after(fact, changes)
+    :negated(inner) => if verdict_after(inner, changes) is some(truth) { not truth } else { none }
+    :group(quorum, parts) => {
+      yes = parts.count(part => verdict_after(part, changes) == true)
+      no = parts.count(part => verdict_after(part, changes) == false)
+      needed = threshold(quorum, parts.size)
+      if yes >= needed { true } else if parts.size - no < needed { false } else { none }
+    }
   }
 }

@@ -14,7 +14,7 @@ pub spec fn is_entry_for(entry: Statement, rule: Rule, outcome: Bool, is_barred:
         and shown.truth == fact.truth
       :negated(inner) => is_entry_for(entry, inner, not outcome, is_barred)
       :group(quorum, parts) => entry.requirement is :group(shown)
-        and shown.needed == parts_to_keep(quorum, parts.size, outcome)
+        and shown.needed == parts_required(quorum, parts.size, outcome)
         and shown.size == parts.size
         and shown.met_count == parts.count(part => verdict_after(part, []) == outcome)
         and shown.unknown_count == parts.count(part => verdict_after(part, []) is none)

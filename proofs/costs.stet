@@ -151,7 +151,7 @@ proof fn rival_pays_for_parts(
     is_rival(world, :group(quorum, parts), outcome, pricing)
 
   spec paid_for = parts.count(part => is_met(part, world) == outcome)
-  claim parts_to_keep(quorum, parts.size, outcome)
+  claim parts_required(quorum, parts.size, outcome)
     <= paid_for
     <= prices.count(option => option is not none)
   claim every i, part in parts {
@@ -173,13 +173,14 @@ proof fn group_has_no_rival(
   pricing: Pricing,
 ) {
   require are_cheapest(prices, parts, outcome, pricing)
-  claim if prices.count(option => option is not none) < parts_to_keep(quorum, parts.size, outcome) {
+  claim if prices.count(option => option is not none)
+      < parts_required(quorum, parts.size, outcome) {
     is_cheapest(none, :group(quorum, parts), outcome, pricing)
   }
 
   prove every world: World {
     if is_rival(world, :group(quorum, parts), outcome, pricing) {
-      prices.count(option => option is not none) >= parts_to_keep(quorum, parts.size, outcome)
+      prices.count(option => option is not none) >= parts_required(quorum, parts.size, outcome)
     }
   } by {
     rival_pays_for_parts(quorum, parts, prices, world, outcome, pricing)
@@ -198,7 +199,7 @@ proof fn group_is_cheapest(
 ) {
   require are_cheapest(prices, parts, outcome, pricing), options.size == parts.size
   require every i, option in options { prices[i] == option?.price }
-  require picks_cheapest(is_kept, prices, parts_to_keep(quorum, parts.size, outcome))
+  require picks_cheapest(is_kept, prices, parts_required(quorum, parts.size, outcome))
   require price.cost == kept_cost(options, is_kept), price.answers == kept_answers(options, is_kept)
   require price.changes == kept_changes(options, is_kept)
   claim is_cheapest(price, :group(quorum, parts), outcome, pricing)

@@ -91,7 +91,7 @@ proof fn open_group_verdict(quorum: Quorum, parts: List<Rule>, outcome: Bool) {
   claim verdict_after(left_open(rule, outcome), []) == verdict_if_open(rule, outcome)
 
   spec open = parts.map(part => left_open(part, outcome))
-  spec needed = parts_to_keep(quorum, parts.size, outcome)
+  spec needed = parts_required(quorum, parts.size, outcome)
   spec met = parts.count(part => verdict_after(part, []) == outcome)
   spec in_reach = parts.count(part => lowest_cost(part, outcome, fully_hopeful) is not none)
   prove open.count(part => verdict_after(part, []) == outcome) == met

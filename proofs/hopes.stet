@@ -15,7 +15,7 @@ proof fn pruning_is_a_hope(pruning: Pruning, rule: Rule, outcome: Bool, passed_o
   spec kept = needs(pruning.rule, outcome)
   spec answers = answers_for(kept, :hopeful(passed_over))
   spec changes = changes_for(kept, :hopeful(passed_over))
-  claim could_lead_to(outcome, answers, changes, rule) and avoid(answers, passed_over)
+  claim could_lead_to(outcome, answers, changes, rule) and none_is_passed_over(answers, passed_over)
   claim tally_of(answers, changes) == as_tally(pruning.price)
   claim share_no_fact(answers, changes)
   claim alter_their_facts(changes, rule)
@@ -56,6 +56,6 @@ proof fn best_hope_has_nothing_to_spare(
   passed_over: Set<Text>,
 ) {
   require could_work(hope, outcome, rule), none_is_better(hope, outcome, rule, passed_over)
-  require avoid(hope.answers, passed_over), alter_their_facts(hope.changes, rule)
+  require none_is_passed_over(hope.answers, passed_over), alter_their_facts(hope.changes, rule)
   claim has_nothing_to_spare(hope, outcome, rule)
 }

@@ -46,28 +46,8 @@ spec fn meets(world: World, all: [Need]) -> Bool {
   every need in all { world.true_names.has(need.fact.name) == need.wanted }
 }
 
-spec fn takes_an_answer(fact: Fact, pricing: Pricing) -> Bool {
-  pricing is :hopeful(passed_over)
-    and fact.truth is none
-    and fact.cost != 0
-    and not passed_over.has(fact.name)
-}
-
 spec fn takes_a_change(need: Need, pricing: Pricing) -> Bool {
   need.fact.truth != need.wanted and not takes_an_answer(need.fact, pricing)
-}
-
-spec fn can_rely_on(fact: Fact, wanted: Bool, pricing: Pricing) -> Bool {
-  fact.truth == wanted
-    or takes_an_answer(fact, pricing)
-    or (pricing is not :per_fact and fact.cost is not none)
-}
-
-spec fn cost_of(fact: Fact, wanted: Bool, pricing: Pricing) -> Int {
-  claim result >= 0
-
-  if pricing is :per_fact { return 1 }
-  if fact.truth == wanted or takes_an_answer(fact, pricing) { 0 } else { fact.cost else 0 }
 }
 
 spec fn total_cost(all: [Need], pricing: Pricing) -> Int {
@@ -267,7 +247,7 @@ proof fn group_is_sound(
   pruning: Pruning,
 ) {
   require are_sound(options, is_kept, parts, outcome, pricing), is_kept.size == parts.size
-  require is_kept.count(pick => pick) == parts_to_keep(quorum, parts.size, outcome)
+  require is_kept.count(pick => pick) == parts_required(quorum, parts.size, outcome)
   require pruning.rule is :group(after, kept)
     and after == quorum.after_pruning(parts.size, outcome)
     and kept == kept_rules(options, is_kept)

@@ -170,7 +170,7 @@ proof fn hope_covers_bill(
   changes: [Change],
   passed_over: Set<Text>,
 ) {
-  require avoid(answers, passed_over)
+  require none_is_passed_over(answers, passed_over)
   require names_differ(all.map(need => need.fact))
   require every need in all {
     if holds(need, world) { is_covered(need, answers, changes) }
@@ -195,7 +195,7 @@ proof fn need_is_paid_for(
   changes: [Change],
   passed_over: Set<Text>,
 ) {
-  require avoid(answers, passed_over)
+  require none_is_passed_over(answers, passed_over)
   require if holds(need, world) { is_covered(need, answers, changes) }
   claim is_at_most(
     all_due([need], world, :hopeful(passed_over)),
@@ -221,7 +221,7 @@ proof fn hope_is_no_better(
   passed_over: Set<Text>,
 ) {
   require names_differ(facts_in(rule)), is_cheapest(price, rule, outcome, :hopeful(passed_over))
-  require could_lead_to(outcome, answers, changes, rule), avoid(answers, passed_over)
+  require could_lead_to(outcome, answers, changes, rule), none_is_passed_over(answers, passed_over)
   claim price is some(found) and is_at_most(as_tally(found), tally_of(answers, changes))
 
   spec all = needs(rule, outcome)
@@ -247,7 +247,8 @@ proof fn no_hope_is_better(price: Price?, rule: Rule, outcome: Bool, passed_over
   require names_differ(facts_in(rule)), is_cheapest(price, rule, outcome, :hopeful(passed_over))
   claim every answers: List<Answer> {
     every changes: List<Change> {
-      if could_lead_to(outcome, answers, changes, rule) and avoid(answers, passed_over) {
+      if could_lead_to(outcome, answers, changes, rule)
+          and none_is_passed_over(answers, passed_over) {
         price is some(found) and is_at_most(as_tally(found), tally_of(answers, changes))
       }
     }

@@ -3,34 +3,6 @@
 
 part of verdict
 
-// The least that any `count` of these costs add up to, or none if there are too few.
-spec fn least_total(costs: [Int?], count: Int) -> Int? {
-  claim (result is none) == (costs.count(cost => cost is not none) < count)
-
-  if count <= 0 { return 0 }
-  if costs.size == 0 { return none }
-  last = costs.size - 1
-  without_last = least_total(costs[..last], count)
-  cost = costs[last] else return without_last
-  rest = least_total(costs[..last], count - 1) else return none
-  if without_last is some(total) { min(total, rest + cost) } else { rest + cost }
-}
-
-spec fn lowest_cost(rule: Rule, outcome: Bool, pricing: Pricing) -> Int? {
-  match rule {
-    :fact(fact) => if can_rely_on(fact, outcome, pricing) {
-      cost_of(fact, outcome, pricing)
-    } else {
-      none
-    }
-    :negated(inner) => lowest_cost(inner, not outcome, pricing)
-    :group(quorum, parts) => least_total(
-      parts.map(part => lowest_cost(part, outcome, pricing)),
-      parts_to_keep(quorum, parts.size, outcome),
-    )
-  }
-}
-
 // How far the costs that are under the cutoff fall short of it, in all.
 spec fn savings(costs: [Int?], cutoff: Int) -> Int {
   costs.sum(each => if each is some(cost) { max(cutoff - cost, 0) } else { 0 })
@@ -144,7 +116,8 @@ proof fn group_has_no_cost(
   pricing: Pricing,
 ) {
   require are_lowest(prices, parts, outcome, pricing)
-  claim if prices.count(option => option is not none) < parts_to_keep(quorum, parts.size, outcome) {
+  claim if prices.count(option => option is not none)
+      < parts_required(quorum, parts.size, outcome) {
     lowest_cost(:group(quorum, parts), outcome, pricing) is none
   }
 }
@@ -161,22 +134,13 @@ proof fn kept_cost_is_lowest(
   require are_lowest(prices, parts, outcome, pricing), options.size == parts.size
   require are_cheapest(prices, parts, outcome, pricing)
   require every i, option in options { prices[i] == option?.price }
-  require picks_cheapest(is_kept, prices, parts_to_keep(quorum, parts.size, outcome))
+  require picks_cheapest(is_kept, prices, parts_required(quorum, parts.size, outcome))
   claim lowest_cost(:group(quorum, parts), outcome, pricing) == kept_cost(options, is_kept)
 
   spec costs = parts.map(part => lowest_cost(part, outcome, pricing))
   spec cutoff = dearest(is_kept, prices).cost
   kept_costs_add_up(options, is_kept, costs, cutoff)
-  cutoff_gives_least_total(costs, parts_to_keep(quorum, parts.size, outcome), cutoff)
-}
-
-// Whether a hope has the lowest cost. With no hope, some sure way has to cost as little.
-spec fn is_lowest_hope(found: Hope?, rule: Rule, outcome: Bool, pricing: Pricing) -> Bool {
-  lowest = lowest_cost(rule, outcome, pricing) else return found is none
-  if found is some(hope) { return hope.total_cost == lowest }
-  any changes: List<Change> {
-    is_a_way_to(outcome, changes, rule) and changes.sum(change => change.cost) == lowest
-  }
+  cutoff_gives_least_total(costs, parts_required(quorum, parts.size, outcome), cutoff)
 }
 
 // Whether `low` is no more than `high`, where none is the highest of all.
@@ -217,7 +181,7 @@ proof fn hoping_costs_no_more(rule: Rule, outcome: Bool) {
       less_costs_no_more(
         parts.map(part => lowest_cost(part, outcome, fully_hopeful)),
         parts.map(part => lowest_cost(part, outcome, :per_change)),
-        parts_to_keep(quorum, parts.size, outcome),
+        parts_required(quorum, parts.size, outcome),
       )
     }
   }
@@ -251,7 +215,7 @@ proof fn met_rule_is_free(rule: Rule, outcome: Bool, pricing: Pricing) {
 
       cutoff_gives_least_total(
         parts.map(part => lowest_cost(part, outcome, pricing)),
-        parts_to_keep(quorum, parts.size, outcome),
+        parts_required(quorum, parts.size, outcome),
         0,
       )
     }
@@ -305,7 +269,7 @@ proof fn group_costs_what_is_unmet(
 
   spec sure = lowest_cost(:group(quorum, parts), outcome, :per_change)
   spec at_best = lowest_cost(:group(quorum, parts), outcome, fully_hopeful)
-  spec needed = parts_to_keep(quorum, parts.size, outcome)
+  spec needed = parts_required(quorum, parts.size, outcome)
   spec short = needed - (parts.size - entries.size)
   claim sure == least_total(entries.map(entry => entry.standing.sure_cost()), short)
   claim at_best == least_total(entries.map(entry => entry.standing.cost_at_best()), short)

@@ -2,20 +2,6 @@
 
 part of verdict
 
-// The verdict from the bottom up, once the changes are made.
-spec fn verdict_after(rule: Rule, changes: [Change]) -> Truth {
-  match rule {
-    :fact(fact) => truth_after(fact, changes)
-    :negated(inner) => if verdict_after(inner, changes) is some(truth) { not truth } else { none }
-    :group(quorum, parts) => {
-      yes = parts.count(part => verdict_after(part, changes) == true)
-      no = parts.count(part => verdict_after(part, changes) == false)
-      needed = threshold(quorum, parts.size)
-      if yes >= needed { true } else if parts.size - no < needed { false } else { none }
-    }
-  }
-}
-
 proof fn group_facts(parts: [Rule]) {
   spec all = parts.flat_map(part => facts_in(part))
   claim every part in parts {

@@ -107,7 +107,7 @@ spec fn lists_enough(rule: Rule, outcome: Bool, is_barred: Bool) -> Bool {
     :negated(inner) => lists_enough(inner, not outcome, is_barred)
     :group(quorum, parts) => {
       parts.count(part => lists_enough(part, outcome, is_closed_to(outcome, rule)))
-        >= parts_to_keep(quorum, parts.size, outcome)
+        >= parts_required(quorum, parts.size, outcome)
     }
   }
 }
@@ -118,7 +118,7 @@ spec fn can_be_met(rule: Rule, outcome: Bool) -> Bool {
     :fact(_) => true
     :negated(inner) => can_be_met(inner, not outcome)
     :group(quorum, parts) => {
-      parts.count(part => can_be_met(part, outcome)) >= parts_to_keep(quorum, parts.size, outcome)
+      parts.count(part => can_be_met(part, outcome)) >= parts_required(quorum, parts.size, outcome)
     }
   }
 }
