@@ -31,21 +31,6 @@ fn add_questions(rule: Rule, edit questions: List<Text>) -> Truth {
   }
 }
 
-// Returns the rule with every fact that isn't fixed changed in favor of `outcome`.
-fn best_case(rule: Rule, outcome: Bool) -> Rule {
-  claim is_best_case(result, rule, outcome)
-
-  match rule {
-    :fact(fact) => if fact.cost is none { rule } else { :fact(Fact { ..fact, truth: outcome }) }
-    :negated(inner) => :negated(best_case(inner, not outcome))
-    :group(quorum, parts) => {
-      best_parts = parts.map(part => best_case(part, outcome))
-      proof best_cases_join(best_parts, parts, outcome)
-      :group(quorum, best_parts)
-    }
-  }
-}
-
 // Returns false if the rule has no fact with that name.
 // allow(deep-input): it goes only as deep as the rule that the caller built
 fn set_truth(edit rule: Rule, name: Str, truth: Truth) -> Bool {

@@ -7,6 +7,11 @@ pub type Truth = Bool?
 
 pub const unknown: Truth = none
 
+fn in_words(truth: Truth) -> Str {
+  known = truth else return "unknown"
+  if known { "yes" } else { "no" }
+}
+
 // In any unit that the caller likes, such as cents or days.
 pub type Cost = Int where it >= 0
 

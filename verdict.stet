@@ -6,7 +6,8 @@ pub module
 import unicode
 
 // The code.
-part rules, search, questions, statement, would_not_help, outline
+part rules, search, questions, reversals, statement, would_not_help
+part outline, statement_text, names
 
 // The terms that the claims use. Read meaning/rules.stet first.
 part meaning/rules, meaning/reasons, meaning/questions, meaning/plans, meaning/hopes
