@@ -5,12 +5,20 @@ part of verdict
 // Returns the name with a space for each line break or other control, and nothing blank at its
 // start.
 fn on_one_line(name: Str) -> Text {
+  claim result.bytes == name_as_shown(name)
   claim not result.bytes.has('\n') and not result.bytes.has('\r')
   claim not starts_blank(result)
   claim if is_plain(name) { result == name }
 
   var line = ""
   for c in name.chars {
+    invariant name_as_shown(name)
+      == if line.is_empty() {
+        name_as_shown(_rest)
+      } else {
+        line.bytes + encoded(with_spaces_for_controls(_rest))
+      }
+
     invariant not starts_blank(line)
     invariant if is_plain(name) { line.bytes + _rest.bytes == name.bytes }
 

@@ -16,7 +16,7 @@ pub spec fn outline_of(rule: Rule, depth: Int) -> [[u8]] {
 pub spec fn line_for(rule: Rule, depth: Int) -> [u8] {
   truth = verdict_after(rule, [])
   subject = match rule {
-    :fact(fact) => on_one_line(fact.name).bytes
+    :fact(fact) => name_as_shown(fact.name)
     :negated(_) => "not this".bytes
     :group(:all, _) => "all of these".bytes
     :group(:any, _) => "any of these".bytes
