@@ -15,10 +15,10 @@ part meaning/reversals, meaning/costs, meaning/statements, meaning/outlines, mea
 part meaning/former_names
 
 // Why the claims hold. You needn't read these to know what's claimed.
-part proofs/verdicts, proofs/questions, proofs/answers, proofs/reversals
-part proofs/reasons, proofs/shapes, proofs/plans, proofs/costs, proofs/rivals, proofs/order
-part proofs/hopes, proofs/entries, proofs/standings, proofs/help, proofs/would_not_help
-part proofs/routes
+part proofs/verdicts, proofs/needs, proofs/questions, proofs/answers, proofs/reversals
+part proofs/search, proofs/picks, proofs/shapes, proofs/costs, proofs/rivals
+part proofs/reasons, proofs/plans, proofs/hopes, proofs/order
+part proofs/entries, proofs/standings, proofs/help, proofs/would_not_help, proofs/routes
 
 // A rule that has been checked to use each condition once. Every answer relies on that, because it
 // lets each part of a group be worked out without looking at the others.

@@ -3,10 +3,6 @@
 
 part of verdict
 
-spec fn holds(need: Need, world: World) -> Bool {
-  world.true_names.has(need.fact.name) == need.wanted
-}
-
 // Whether a world gives the outcome, and the search could rely on every fact that helps in it.
 spec fn is_rival(world: World, rule: Rule, outcome: Bool, pricing: Pricing) -> Bool {
   is_met(rule, world) == outcome and every need in needs(rule, outcome) {

@@ -37,7 +37,7 @@ proof fn pruning_is_a_hope(pruning: Pruning, rule: Rule, outcome: Bool, passed_o
 
   prove every world: World {
     if is_possible(world, facts_in(rule).map(fact => as_answered(fact, answers)), changes) {
-      meets(world, kept)
+      all_hold(kept, world)
     }
   }
 }

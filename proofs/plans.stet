@@ -66,7 +66,7 @@ proof fn pruning_is_a_plan(pruning: Pruning, rule: Rule, outcome: Bool) {
   // So the changes leave each fact that's kept just as it's needed.
   prove every need in kept { truth_after(need.fact, changes) == need.wanted }
   prove every world: World {
-    if is_possible(world, facts_in(rule), changes) { meets(world, kept) }
+    if is_possible(world, facts_in(rule), changes) { all_hold(kept, world) }
   }
 }
 

@@ -59,34 +59,3 @@ proof fn parts_follow_in(world: World, kept: [Rule], parts: [Rule], end: Int, ou
     parts_follow_in(world, kept[..kept.size - 1], parts, end - 1, outcome)
   }
 }
-
-spec fn are_as_wanted(all: [Need]) -> Bool {
-  every need in all { need.fact.truth == need.wanted }
-}
-
-proof fn pruning_is_unanimous(pruned: Rule, rule: Rule, outcome: Bool) {
-  require is_pruned_from(pruned, rule, outcome), are_as_wanted(needs(pruned, outcome))
-  claim is_unanimous(pruned, outcome)
-
-  if rule is :negated(inner) and pruned is :negated(kept) {
-    pruning_is_unanimous(kept, inner, not outcome)
-  } else if rule is :group(_, parts) and pruned is :group(_, kept) {
-    kept_parts_are_unanimous(kept, parts, parts.size, outcome)
-  }
-}
-
-proof fn kept_parts_are_unanimous(kept: [Rule], parts: [Rule], end: Int, outcome: Bool) {
-  require 0 <= end <= parts.size, are_pruned_from(kept, parts, end, outcome)
-  require are_as_wanted(kept.flat_map(part => needs(part, outcome)))
-  claim every part in kept {
-    is_unanimous(part, outcome) and verdict_after(part, []) == outcome
-  }
-
-  if kept.size == 0 { return }
-  if are_pruned_from(kept, parts, end - 1, outcome) {
-    kept_parts_are_unanimous(kept, parts, end - 1, outcome)
-  } else {
-    pruning_is_unanimous(kept[kept.size - 1], parts[end - 1], outcome)
-    kept_parts_are_unanimous(kept[..kept.size - 1], parts, end - 1, outcome)
-  }
-}

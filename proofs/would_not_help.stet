@@ -197,7 +197,7 @@ proof fn entries_tell_what_is_listed(
 
 proof fn meeting_every_need_is_best(rule: Rule, outcome: Bool, world: World) {
   claim if is_met(rule, world) == outcome { can_be_met(rule, outcome) }
-  claim if can_be_met(rule, outcome) and meets(world, needs(rule, outcome)) {
+  claim if can_be_met(rule, outcome) and all_hold(needs(rule, outcome), world) {
     is_met(rule, world) == outcome
   }
 
@@ -207,7 +207,7 @@ proof fn meeting_every_need_is_best(rule: Rule, outcome: Bool, world: World) {
     :group(_, parts) => {
       prove every part in parts {
         (if is_met(part, world) == outcome { can_be_met(part, outcome) })
-          and if can_be_met(part, outcome) and meets(world, needs(part, outcome)) {
+          and if can_be_met(part, outcome) and all_hold(needs(part, outcome), world) {
             is_met(part, world) == outcome
           }
       } by {
@@ -250,7 +250,7 @@ proof fn listed_needs_are_needs(rule: Rule, outcome: Bool, is_barred: Bool) {
 
 proof fn enough_gives_the_outcome(rule: Rule, outcome: Bool, is_barred: Bool, world: World) {
   require loses_nothing(world, needs(rule, outcome))
-  require meets(world, listed_needs(rule, outcome, is_barred))
+  require all_hold(listed_needs(rule, outcome, is_barred), world)
   claim if lists_enough(rule, outcome, is_barred) { is_met(rule, world) == outcome }
 
   met_rule_stays_met(rule, outcome, world)
