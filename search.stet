@@ -96,9 +96,7 @@ fn regroup(quorum: Quorum, take options: List<Pruning?>, is_kept: [Bool]) -> Pru
   claim result.rule is :group(same, parts)
     and same == quorum
     and parts == kept_rules(old options, is_kept)
-  claim result.price.cost == kept_cost(old options, is_kept)
-  claim result.price.answers == kept_answers(old options, is_kept)
-  claim result.price.changes == kept_changes(old options, is_kept)
+  claim as_tally(result.price) == kept_tally(old options, is_kept)
 
   var kept = List<Rule>(), price = free
   for at, option in take options {

@@ -16,7 +16,7 @@ part meaning/former_names
 
 // Why the claims hold. You needn't read these to know what's claimed.
 part proofs/verdicts, proofs/needs, proofs/questions, proofs/answers, proofs/reversals
-part proofs/search, proofs/picks, proofs/shapes, proofs/costs, proofs/rivals
+part proofs/tallies, proofs/search, proofs/picks, proofs/shapes, proofs/costs, proofs/rivals
 part proofs/reasons, proofs/plans, proofs/hopes, proofs/order
 part proofs/entries, proofs/standings, proofs/help, proofs/would_not_help, proofs/routes
 

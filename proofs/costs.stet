@@ -10,48 +10,22 @@ spec fn is_rival(world: World, rule: Rule, outcome: Bool, pricing: Pricing) -> B
   }
 }
 
-// What it would cost to rely on all the needs that hold in a world.
-spec fn bill(all: [Need], world: World, pricing: Pricing) -> Int {
-  claim result >= 0
+// What it would take to rely on all the needs that hold in a world.
+spec fn bill(all: [Need], world: World, pricing: Pricing) -> Tally {
+  claim has_no_negatives(result)
+  claim pricing is :hopeful(_) or result.answers == 0
 
-  all.sum(need => if holds(need, world) { cost_of(need.fact, need.wanted, pricing) } else { 0 })
-}
-
-// How many of the needs that hold in a world would take an answer.
-spec fn answers_due(all: [Need], world: World, pricing: Pricing) -> Int {
-  claim pricing is :hopeful(_) or result == 0
-
-  all.count(need => holds(need, world) and takes_an_answer(need.fact, pricing))
-}
-
-// How many of the needs that hold in a world would take a change.
-spec fn changes_due(all: [Need], world: World, pricing: Pricing) -> Int {
-  all.count(need => holds(need, world) and takes_a_change(need, pricing))
-}
-
-// A Price whose numbers have no limit.
-spec data Tally { cost: Int, answers: Int, changes: Int }
-
-spec fn as_tally(price: Price) -> Tally {
-  Tally { cost: price.cost, answers: price.answers, changes: price.changes }
-}
-
-spec fn all_due(all: [Need], world: World, pricing: Pricing) -> Tally {
   Tally {
-    cost: bill(all, world, pricing),
-    answers: answers_due(all, world, pricing),
-    changes: changes_due(all, world, pricing),
+    cost: all.sum(need => {
+      if holds(need, world) { cost_of(need.fact, need.wanted, pricing) } else { 0 }
+    }),
+    answers: all.count(need => holds(need, world) and takes_an_answer(need.fact, pricing)),
+    changes: all.count(need => holds(need, world) and takes_a_change(need, pricing)),
   }
 }
 
 spec fn is_no_dearer(price: Price, all: [Need], world: World, pricing: Pricing) -> Bool {
-  is_at_most(as_tally(price), all_due(all, world, pricing))
-}
-
-spec fn is_at_most(a: Tally, b: Tally) -> Bool {
-  if a.cost != b.cost { return a.cost < b.cost }
-  if a.answers != b.answers { return a.answers < b.answers }
-  a.changes <= b.changes
+  is_at_most(as_tally(price), bill(all, world, pricing))
 }
 
 spec fn is_cheapest(price: Price?, rule: Rule, outcome: Bool, pricing: Pricing) -> Bool {
@@ -111,12 +85,8 @@ proof fn exchange(
   spec extra = paid_for - is_kept[..parts.size].count(pick => pick)
   spec all = parts.flat_map(part => needs(part, outcome))
   claim is_at_most(
-    Tally {
-      cost: kept_cost(options, is_kept) + cutoff.cost * extra,
-      answers: kept_answers(options, is_kept) + cutoff.answers * extra,
-      changes: kept_changes(options, is_kept) + cutoff.changes * extra,
-    },
-    all_due(all, world, pricing),
+    sum_of(kept_tally(options, is_kept), times(extra, as_tally(cutoff))),
+    bill(all, world, pricing),
   )
 
   if parts.size > 0 {
@@ -127,10 +97,7 @@ proof fn exchange(
 
 spec fn are_cheapest(prices: [Price?], parts: [Rule], outcome: Bool, pricing: Pricing) -> Bool {
   prices.size == parts.size and every i, price in prices {
-    is_cheapest(price, parts[i], outcome, pricing)
-      and (price?.cost else 0) >= 0
-      and (price?.answers else 0) >= 0
-      and (price?.changes else 0) >= 0
+    is_cheapest(price, parts[i], outcome, pricing) and has_no_negatives(as_tally(price else free))
   }
 }
 
@@ -196,8 +163,7 @@ proof fn group_is_cheapest(
   require are_cheapest(prices, parts, outcome, pricing), options.size == parts.size
   require every i, option in options { prices[i] == option?.price }
   require picks_cheapest(is_kept, prices, parts_required(quorum, parts.size, outcome))
-  require price.cost == kept_cost(options, is_kept), price.answers == kept_answers(options, is_kept)
-  require price.changes == kept_changes(options, is_kept)
+  require as_tally(price) == kept_tally(options, is_kept)
   claim is_cheapest(price, :group(quorum, parts), outcome, pricing)
 
   prove every world: World {

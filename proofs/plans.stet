@@ -18,8 +18,7 @@ proof fn changes_join(a: [Need], b: [Need], pricing: Pricing) {
 
 proof fn changes_match_needs(all: [Need], pricing: Pricing) {
   require pricing is not :per_fact
-  claim changes_for(all, pricing).sum(change => change.cost) == total_cost(all, pricing)
-  claim changes_for(all, pricing).size == total_changes(all, pricing)
+  claim tally_of(answers_for(all, pricing), changes_for(all, pricing)) == tally_for(all, pricing)
   claim every change in changes_for(all, pricing) {
     any need in all {
       need.fact.name == change.name
@@ -49,8 +48,7 @@ proof fn pruning_is_a_plan(pruning: Pruning, rule: Rule, outcome: Bool) {
   spec kept = needs(pruning.rule, outcome)
   spec changes = changes_for(kept, :per_change)
   claim is_a_way_to(outcome, changes, rule)
-  claim changes.sum(change => change.cost) == pruning.price.cost
-  claim changes.size == pruning.price.changes
+  claim tally_of([], changes) == as_tally(pruning.price)
   claim alter_their_facts(changes, rule)
 
   needs_are_of_facts(rule, outcome)

@@ -28,6 +28,28 @@ spec fn is_to_one_of(all: [Need], change: Change) -> Bool {
   any need in all { need.fact.name == change.name }
 }
 
+spec fn is_about_one_of(all: [Need], answer: Answer) -> Bool {
+  any need in all { need.fact.name == answer.name }
+}
+
+// The tally of just those answers and changes that are for these needs.
+spec fn spent_on(all: [Need], answers: [Answer], changes: [Change]) -> Tally {
+  Tally {
+    cost: changes.sum(change => if is_to_one_of(all, change) { change.cost } else { 0 }),
+    answers: answers.count(answer => is_about_one_of(all, answer)),
+    changes: changes.count(change => is_to_one_of(all, change)),
+  }
+}
+
+// No two facts share a name, so no answer or change is counted twice.
+proof fn spending_adds_up(all: [Need], answers: [Answer], changes: [Change]) {
+  require names_differ(all.map(need => need.fact)), all.size > 0
+
+  spec last = all.size - 1
+  claim spent_on(all, answers, changes)
+    == sum_of(spent_on(all[..last], answers, changes), spent_on([all[last]], answers, changes))
+}
+
 // No two facts share a name, so no change is billed twice.
 proof fn changes_cover_bill(all: [Need], world: World, changes: [Change]) {
   require names_differ(all.map(need => need.fact))
@@ -39,15 +61,11 @@ proof fn changes_cover_bill(all: [Need], world: World, changes: [Change]) {
     }
   }
 
-  claim bill(all, world, :per_change)
-    <= changes.sum(change => if is_to_one_of(all, change) { change.cost } else { 0 })
-  claim changes_due(all, world, :per_change) <= changes.count(change => is_to_one_of(all, change))
+  claim is_at_most(bill(all, world, :per_change), spent_on(all, [], changes))
 
-  if all.size > 0 { changes_cover_bill(all[..all.size - 1], world, changes) }
-}
-
-spec fn tally_of(answers: [Answer], changes: [Change]) -> Tally {
-  Tally { cost: changes.sum(change => change.cost), answers: answers.size, changes: changes.size }
+  if all.size == 0 { return }
+  changes_cover_bill(all[..all.size - 1], world, changes)
+  spending_adds_up(all, [], changes)
 }
 
 proof fn way_is_no_cheaper(changes: [Change], price: Price?, rule: Rule, outcome: Bool) {
@@ -103,7 +121,7 @@ proof fn facts_cover_bill(all: [Need], world: World, facts: [Fact]) {
     if holds(need, world) { facts.has(need.fact) }
   }
 
-  claim bill(all, world, :per_fact) <= facts.count(fact => all.any(need => need.fact == fact))
+  claim bill(all, world, :per_fact).cost <= facts.count(fact => all.any(need => need.fact == fact))
 
   if all.size > 0 { facts_cover_bill(all[..all.size - 1], world, facts) }
 }
@@ -139,28 +157,11 @@ proof fn no_reason_is_shorter(pruning: Pruning, rule: Rule, outcome: Bool) {
   }
 }
 
-spec fn is_about_one_of(all: [Need], answer: Answer) -> Bool {
-  any need in all { need.fact.name == answer.name }
-}
-
 // Whether a need holds already, or one of these answers or changes is for it.
 spec fn is_covered(need: Need, answers: [Answer], changes: [Change]) -> Bool {
   need.fact.truth == need.wanted
     or (need.fact.truth is none and answers.any(answer => answer.name == need.fact.name))
     or changes.any(change => change.name == need.fact.name and change.cost == need.fact.cost)
-}
-
-// The tally of just those answers and changes that are for these needs.
-spec fn spent_on(all: [Need], answers: [Answer], changes: [Change]) -> Tally {
-  Tally {
-    cost: changes.sum(change => if is_to_one_of(all, change) { change.cost } else { 0 }),
-    answers: answers.count(answer => is_about_one_of(all, answer)),
-    changes: changes.count(change => is_to_one_of(all, change)),
-  }
-}
-
-spec fn sum_of(a: Tally, b: Tally) -> Tally {
-  Tally { cost: a.cost + b.cost, answers: a.answers + b.answers, changes: a.changes + b.changes }
 }
 
 proof fn hope_covers_bill(
@@ -176,7 +177,7 @@ proof fn hope_covers_bill(
     if holds(need, world) { is_covered(need, answers, changes) }
   }
 
-  claim is_at_most(all_due(all, world, :hopeful(passed_over)), spent_on(all, answers, changes))
+  claim is_at_most(bill(all, world, :hopeful(passed_over)), spent_on(all, answers, changes))
 
   if all.size == 0 { return }
   spec earlier = all[..all.size - 1]
@@ -197,19 +198,7 @@ proof fn need_is_paid_for(
 ) {
   require none_is_passed_over(answers, passed_over)
   require if holds(need, world) { is_covered(need, answers, changes) }
-  claim is_at_most(
-    all_due([need], world, :hopeful(passed_over)),
-    spent_on([need], answers, changes),
-  )
-}
-
-// No two facts share a name, so no answer or change is counted twice.
-proof fn spending_adds_up(all: [Need], answers: [Answer], changes: [Change]) {
-  require names_differ(all.map(need => need.fact)), all.size > 0
-
-  spec last = all.size - 1
-  claim spent_on(all, answers, changes)
-    == sum_of(spent_on(all[..last], answers, changes), spent_on([all[last]], answers, changes))
+  claim is_at_most(bill([need], world, :hopeful(passed_over)), spent_on([need], answers, changes))
 }
 
 proof fn hope_is_no_better(

@@ -3,24 +3,10 @@
 
 part of verdict
 
-spec fn total_cost(all: [Need], pricing: Pricing) -> Int {
-  all.sum(need => cost_of(need.fact, need.wanted, pricing))
-}
-
-spec fn total_answers(all: [Need], pricing: Pricing) -> Int {
-  all.count(need => takes_an_answer(need.fact, pricing))
-}
-
-spec fn total_changes(all: [Need], pricing: Pricing) -> Int {
-  all.count(need => takes_a_change(need, pricing))
-}
-
 spec fn is_sound(pruning: Pruning, rule: Rule, outcome: Bool, pricing: Pricing) -> Bool {
   opaque
   kept = needs(pruning.rule, outcome)
-  pruning.price.cost == total_cost(kept, pricing)
-    and pruning.price.answers == total_answers(kept, pricing)
-    and pruning.price.changes == total_changes(kept, pricing)
+  as_tally(pruning.price) == tally_for(kept, pricing)
     and (every need in kept {
       needs(rule, outcome).has(need) and can_rely_on(need.fact, need.wanted, pricing)
     })
@@ -42,34 +28,12 @@ spec fn kept_rules(options: [Pruning?], is_kept: [Bool]) -> [Rule] {
   }
 }
 
-spec fn kept_cost(options: [Pruning?], is_kept: [Bool]) -> Int {
-  if options.size == 0 { return 0 }
+spec fn kept_tally(options: [Pruning?], is_kept: [Bool]) -> Tally {
+  if options.size == 0 { return as_tally(free) }
   last = options.size - 1
-  before = kept_cost(options[..last], is_kept)
+  before = kept_tally(options[..last], is_kept)
   if is_kept.get(last) == true and options[last] is some(pruning) {
-    before + pruning.price.cost
-  } else {
-    before
-  }
-}
-
-spec fn kept_answers(options: [Pruning?], is_kept: [Bool]) -> Int {
-  if options.size == 0 { return 0 }
-  last = options.size - 1
-  before = kept_answers(options[..last], is_kept)
-  if is_kept.get(last) == true and options[last] is some(pruning) {
-    before + pruning.price.answers
-  } else {
-    before
-  }
-}
-
-spec fn kept_changes(options: [Pruning?], is_kept: [Bool]) -> Int {
-  if options.size == 0 { return 0 }
-  last = options.size - 1
-  before = kept_changes(options[..last], is_kept)
-  if is_kept.get(last) == true and options[last] is some(pruning) {
-    before + pruning.price.changes
+    sum_of(before, as_tally(pruning.price))
   } else {
     before
   }
@@ -100,9 +64,7 @@ proof fn kept_needs(
 
   spec kept = kept_rules(options, is_kept).flat_map(part => needs(part, outcome))
   claim kept_rules(options, is_kept).size == is_kept[..parts.size].count(pick => pick)
-  claim kept_cost(options, is_kept) == total_cost(kept, pricing)
-  claim kept_answers(options, is_kept) == total_answers(kept, pricing)
-  claim kept_changes(options, is_kept) == total_changes(kept, pricing)
+  claim kept_tally(options, is_kept) == tally_for(kept, pricing)
   claim every need in kept {
     parts.flat_map(part => needs(part, outcome)).has(need)
       and can_rely_on(need.fact, need.wanted, pricing)
@@ -160,9 +122,7 @@ proof fn group_is_sound(
   require pruning.rule is :group(after, kept)
     and after == quorum.after_pruning(parts.size, outcome)
     and kept == kept_rules(options, is_kept)
-  require pruning.price.cost == kept_cost(options, is_kept)
-  require pruning.price.answers == kept_answers(options, is_kept)
-  require pruning.price.changes == kept_changes(options, is_kept)
+  require as_tally(pruning.price) == kept_tally(options, is_kept)
   claim is_sound(pruning, :group(quorum, parts), outcome, pricing)
 
   kept_needs(options, is_kept, parts, outcome, pricing)

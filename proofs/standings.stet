@@ -95,7 +95,7 @@ proof fn kept_costs_add_up(options: [Pruning?], is_kept: [Bool], costs: [Int?], 
 
   spec count = is_kept[..options.size].count(pick => pick)
   claim is_cutoff(cutoff, costs, count)
-  claim kept_cost(options, is_kept) == count * cutoff - savings(costs, cutoff)
+  claim kept_tally(options, is_kept).cost == count * cutoff - savings(costs, cutoff)
 
   if options.size > 0 {
     last = options.size - 1
@@ -135,7 +135,7 @@ proof fn kept_cost_is_lowest(
   require are_cheapest(prices, parts, outcome, pricing)
   require every i, option in options { prices[i] == option?.price }
   require picks_cheapest(is_kept, prices, parts_required(quorum, parts.size, outcome))
-  claim lowest_cost(:group(quorum, parts), outcome, pricing) == kept_cost(options, is_kept)
+  claim lowest_cost(:group(quorum, parts), outcome, pricing) == kept_tally(options, is_kept).cost
 
   spec costs = parts.map(part => lowest_cost(part, outcome, pricing))
   spec cutoff = dearest(is_kept, prices).cost
