@@ -78,11 +78,7 @@ test "the largest costs add up exactly" {
 
 test "a plan is the cheapest of all that work" (seed: u64, size: FactCount, outcome: Bool) {
   for rule in model.random_rules(seed, size) {
-    facts = model.facts_in(rule)
-    that_work = model.possible_changes(facts).filter(changes => {
-      model.forced_outcome(rule, model.after_changes(facts, changes)) == outcome
-    })
-
+    that_work = model.ways_to(rule, outcome)
     found = Assessment(rule).cheapest_way_to(outcome)
     expect (found is none) == that_work.is_empty()
     plan = found else continue
@@ -115,9 +111,7 @@ test "a reversal is impossible just when the fixed facts rule it out" (seed: u64
   for rule in model.random_rules(seed, size) {
     assessment = Assessment(rule)
     now = assessment.verdict() else continue
-    facts = model.facts_in(rule)
-    only_fixed = model.knowing_only(facts, facts.filter(each => each.cost is none))
-    expect (assessment.reversal() == :impossible) == (model.forced_outcome(rule, only_fixed) == now)
+    expect (assessment.reversal() == :impossible) == (model.forced_by_fixed_facts(rule) == now)
   }
 }
 

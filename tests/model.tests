@@ -42,8 +42,17 @@ pub fn forced_outcome(rule: Rule, facts: [Fact]) -> Bool? {
   if not outcomes.has(false) { true } else if not outcomes.has(true) { false } else { none }
 }
 
+// Returns the outcome that the rule's fixed facts force by themselves, if they force one.
+pub fn forced_by_fixed_facts(rule: Rule) -> Bool? {
+  facts = facts_in(rule)
+  forced_outcome(rule, knowing_only(facts, facts.filter(fact => fact.cost is none)))
+}
+
 // Few enough that every combination can be tried.
 pub type FactCount = Int where 0 <= it <= 6
+
+// For tests that don't try every combination.
+pub type LargeFactCount = Int where 7 <= it <= 80
 
 // Returns a batch of rules with `size` facts each. They include empty groups, and counts of zero or
 // of more than a group has.
@@ -122,6 +131,14 @@ pub fn after_changes(facts: [Fact], changes: [Change]) -> List<Fact> {
   facts.map(fact => {
     change = changes.first_where(each => each.name == fact.name) else return fact
     Fact { ..fact, truth: change.to }
+  })
+}
+
+// Returns every list of changes that's sure to give the rule the outcome, however dear.
+pub fn ways_to(rule: Rule, outcome: Bool) -> List<List<Change>> {
+  facts = facts_in(rule)
+  possible_changes(facts).filter(changes => {
+    forced_outcome(rule, after_changes(facts, changes)) == outcome
   })
 }
 

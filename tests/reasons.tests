@@ -1,5 +1,5 @@
 import verdict { Assessment, Rule, all_of, any_of, at_least, fact, negated, unknown }
-import ./model { FactCount }
+import ./model { FactCount, LargeFactCount }
 
 fn reason_for(rule: Rule) -> Rule? { Assessment(rule).reason() }
 
@@ -169,10 +169,12 @@ fn are_among(lines: [Str], all: [Text]) -> Bool {
   found == lines.size
 }
 
-type LargeFactCount = Int where 0 <= it <= 40
-
-test "each line of a reason is the rule's own, with its count" (seed: u64, size: LargeFactCount) {
-  for rule in model.random_rules(seed, size) {
+test "each line of a reason is the rule's own, with its count" (
+  seed: u64,
+  small: FactCount,
+  large: LargeFactCount,
+) {
+  for rule in model.random_rules(seed, small) + model.random_rules(seed, large) {
     reason = reason_for(rule) else continue
     expect are_among("{reason}".lines(), true_lines(rule))
     expect printed_reason(reason) == "{reason}"
@@ -191,11 +193,12 @@ fn as_plain_rule(rule: Rule) -> Rule {
 
 test "a reason with a fact changed answers as it would with \"at least 1\"" (
   seed: u64,
-  size: LargeFactCount,
+  small: FactCount,
+  large: LargeFactCount,
   truth: Bool?,
   outcome: Bool,
 ) {
-  for rule in model.random_rules(seed, size) {
+  for rule in model.random_rules(seed, small) + model.random_rules(seed, large) {
     var changed = Assessment(reason_for(rule) else continue)
     for name in model.random_names(seed, changed.rule) { changed.set(name, truth) }
     plain = Assessment(as_plain_rule(changed.rule))

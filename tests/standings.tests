@@ -3,21 +3,16 @@
 
 import verdict { Answer, Assessment, FactNeeded, PartsNeeded, Rule, Standing, Statement }
 import verdict { Fact, Requirement, negated }
-import ./model { FactCount }
-
-type LargeFactCount = Int where 7 <= it <= 80
+import ./model { FactCount, LargeFactCount }
 
 // What the slow version needs to know of a requirement, when it's taken as a whole rule.
 data Findings { verdict: Bool?, plan_cost: i128?, hope_cost: i128? }
 
 fn by_trying_everything(rule: Rule) -> Findings {
-  all = model.hopes(rule, true)
-  plans = all.filter(hope => hope.answers.is_empty())
-  worth_asking = all.filter(hope => plans.all(plan => hope.total_cost < plan.total_cost))
   Findings {
     verdict: model.forced_outcome(rule, model.facts_in(rule)),
-    plan_cost: plans.map(plan => plan.total_cost).min(),
-    hope_cost: worth_asking.map(hope => hope.total_cost).min(),
+    plan_cost: model.ways_to(rule, true).map(changes => changes.sum(change => change.cost)).min(),
+    hope_cost: model.hopes_worth_asking(rule, true, []).map(hope => hope.total_cost).min(),
   }
 }
 
@@ -149,10 +144,8 @@ test "nothing is kept from me" (seed: u64, size: FactCount, outcome: Bool) {
 
 test "I'm ruled out just when the fixed facts say so" (seed: u64, size: FactCount, outcome: Bool) {
   for rule in model.random_rules(seed, size) {
-    facts = model.facts_in(rule)
-    fixed_only = model.knowing_only(facts, facts.filter(fact => fact.cost is none))
     expect (Assessment(rule).statement_for(outcome)?.standing == :ruled_out)
-      == (model.forced_outcome(rule, fixed_only) == not outcome)
+      == (model.forced_by_fixed_facts(rule) == not outcome)
   }
 }
 
@@ -209,10 +202,9 @@ test "a closed route shows fixed facts that close it" (seed: u64, size: FactCoun
     listed = facts_needed(entries_in(statement)).map(need => need.name)
     for route in routes_in(rule, outcome) {
       facts = model.facts_in(route)
-      fixed = facts.filter(fact => fact.cost is none)
-      shown = fixed.filter(fact => listed.has(fact.name))
+      shown = facts.filter(fact => fact.cost is none and listed.has(fact.name))
       expect (model.forced_outcome(route, model.knowing_only(facts, shown)) == false)
-        == (model.forced_outcome(route, model.knowing_only(facts, fixed)) == false)
+        == (model.forced_by_fixed_facts(route) == false)
     }
   }
 }

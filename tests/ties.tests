@@ -2,9 +2,7 @@
 // the model that tries every combination.
 
 import verdict { Assessment, Change, Fact, Hope, Rule, at_least, fact }
-import ./model
-
-type LargeFactCount = Int where 7 <= it <= 80
+import ./model { LargeFactCount }
 
 // How many of a group's parts it takes to give it the outcome.
 fn parts_wanted(group: Rule, outcome: Bool) -> Int {
