@@ -23,7 +23,7 @@ test "a failure's message shows a line feed and an escape code as escapes" {
 }
 
 test "a failure's message shows any other name as it is" {
-  name = each("café", "x  [2Jy", "", " a", `C:\new "b"`, "\u{200b}a\u{200d}b")
+  name = each("a", "b", "café", "x  [2Jy", "", " a", `C:\new "b"`, "\u{200b}a\u{200d}b")
   expect messages(name)
     == ["the rule uses \"{name}\" more than once", "the rule has no fact called \"{name}\""]
 }

@@ -27,7 +27,6 @@ test "an answer about a fact that isn't there is refused, and changes nothing" {
   var assessment = Assessment(all_of([fact("a", unknown)]))
   expect assessment.set("b", true) fails NoSuchFact { name: "b" }
   expect assessment.rule == all_of([fact("a", unknown)])
-  expect "{NoSuchFact { name: "b" }}" == "the rule has no fact called \"b\""
 }
 
 test "an answer goes to the fact with exactly that name" {

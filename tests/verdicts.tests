@@ -25,7 +25,6 @@ test "empty groups and extreme counts mean what they say" {
 test "a condition that's used twice is refused, wherever it is" {
   rule = any_of([fact("a", unknown), all_of([fact("b", true), negated(fact("a", unknown))])])
   expect Assessment(rule) fails RepeatedFact { name: "a" }
-  expect "{RepeatedFact { name: "a" }}" == "the rule uses \"a\" more than once"
 }
 
 test "a refusal names the first repeat, and not the first fact or the first that has a repeat" {

@@ -1,12 +1,12 @@
-// Compares statements with a slow version that works out each entry from scratch, and checks what
-// they must never do to the person who reads them.
+// A slow model of statements, which works out each entry from scratch, and the tests that compare
+// the package's statements with it.
 
 import verdict { Answer, Assessment, FactNeeded, PartsNeeded, Rule, Standing, Statement }
 import verdict { Fact, Requirement, negated }
 import ./model { FactCount, LargeFactCount }
 
-// What the slow version needs to know of a requirement, when it's taken as a whole rule.
-data Findings { verdict: Bool?, plan_cost: i128?, hope_cost: i128? }
+// What the model needs to know of a requirement, when it's taken as a whole rule.
+pub data Findings { verdict: Bool?, plan_cost: i128?, hope_cost: i128? }
 
 fn by_trying_everything(rule: Rule) -> Findings {
   Findings {
@@ -16,7 +16,7 @@ fn by_trying_everything(rule: Rule) -> Findings {
   }
 }
 
-fn by_the_other_calls(rule: Rule) -> Findings {
+pub fn by_the_other_calls(rule: Rule) -> Findings {
   assessment = Assessment(rule) catch _ { panic("a random rule repeats no name") }
   Findings {
     verdict: assessment.verdict(),
@@ -37,7 +37,7 @@ fn plain_standing(found: Findings, is_barred: Bool) -> Standing {
 
 // The whole statement for a yes. `is_negated` says whether the rule is under an odd number of nots,
 // and `is_barred` whether a requirement above it is ruled out.
-fn plain_statement(
+pub fn plain_statement(
   rule: Rule,
   is_negated: Bool,
   is_barred: Bool,
@@ -88,7 +88,20 @@ fn with_truths(rule: Rule, truth_of: fn(Fact) -> Bool?) -> Rule {
   }
 }
 
-// What wouldn't help is left out, unless that would keep something from the person who reads it.
+pub fn entries_in(statement: Statement) -> List<Statement> {
+  var entries: List<Statement> = [statement]
+  if statement.requirement is :group(group) { entries += group.unmet.flat_map(entries_in) }
+  entries
+}
+
+pub fn facts_needed(entries: [Statement]) -> List<Answer> {
+  entries.filter_map(entry => {
+    :fact(fact) = entry.requirement else return none
+    Answer { name: fact.name, truth: fact.needed }
+  })
+}
+
+// What would not help is left out, unless that would keep something from the person who reads it.
 fn expected_statement(rule: Rule, look_at: fn(Rule) -> Findings) -> Statement? {
   whole = try plain_statement(rule, false, false, look_at)
   short = plain_without_what_would_not_help(whole) else panic("nothing is above the top")
@@ -116,95 +129,5 @@ test "each entry agrees with its own verdict, plan and hope" (seed: u64, size: L
 test "the statement for a no is the negated rule's for a yes" (seed: u64, size: u8) {
   for rule in model.random_rules(seed, size) {
     expect Assessment(rule).statement_for(false) == Assessment(negated(rule)).statement_for(true)
-  }
-}
-
-fn entries_in(statement: Statement) -> List<Statement> {
-  var entries: List<Statement> = [statement]
-  if statement.requirement is :group(group) { entries += group.unmet.flat_map(entries_in) }
-  entries
-}
-
-fn facts_needed(entries: [Statement]) -> List<Answer> {
-  entries.filter_map(entry => {
-    :fact(fact) = entry.requirement else return none
-    Answer { name: fact.name, truth: fact.needed }
-  })
-}
-
-test "nothing is kept from me" (seed: u64, size: FactCount, outcome: Bool) {
-  for rule in model.random_rules(seed, size) {
-    statement = Assessment(rule).statement_for(outcome) else continue
-    facts = model.facts_in(rule)
-    mended = model.after_answers(facts, facts_needed(entries_in(statement)))
-    expect model.forced_outcome(rule, mended) == outcome
-      or model.forced_outcome(rule, model.knowing_only(facts, [])) == not outcome
-  }
-}
-
-test "I'm ruled out just when the fixed facts say so" (seed: u64, size: FactCount, outcome: Bool) {
-  for rule in model.random_rules(seed, size) {
-    expect (Assessment(rule).statement_for(outcome)?.standing == :ruled_out)
-      == (model.forced_by_fixed_facts(rule) == not outcome)
-  }
-}
-
-fn has_price(entry: Statement) -> Bool { entry.standing is not (:ruled_out | :would_not_help) }
-
-// Whether some hope, however dear, would no longer be sure without this answer or change.
-fn could_help(need: Answer, rule: Rule, outcome: Bool) -> Bool {
-  facts = model.facts_in(rule)
-  model.hopes(rule, outcome).any(hope => {
-    steps =
-      hope.answers + hope.changes.map(change => Answer { name: change.name, truth: change.to })
-    others = steps.filter(step => step != need)
-    model.forced_outcome(rule, model.after_answers(facts, others)) != outcome
-  })
-}
-
-test "I'm only shown a price for what could help" (seed: u64, size: FactCount, outcome: Bool) {
-  for rule in model.random_rules(seed, size) {
-    statement = Assessment(rule).statement_for(outcome) else continue
-    for entry in entries_in(statement).filter(has_price) {
-      expect facts_needed(entries_in(entry)).any(need => could_help(need, rule, outcome))
-    }
-  }
-}
-
-// The line that each entry with a price prints as, in order.
-fn priced_lines(statement: Statement) -> List<Text> {
-  entries_in(statement).filter(has_price).map(entry => "{entry}".lines()[0])
-}
-
-test "every price in my whole statement is still there" (seed: u64, size: LargeFactCount) {
-  for rule in model.random_rules(seed, size) {
-    expect Assessment(rule).statement_for(true).map(priced_lines)
-      == plain_statement(rule, false, false, by_the_other_calls).map(priced_lines)
-  }
-}
-
-// The parts that could each give a rule the outcome alone, taken as a yes, and so on down.
-fn routes_in(rule: Rule, outcome: Bool) -> List<Rule> {
-  var routes: List<Rule> = [if outcome { rule } else { negated(rule) }]
-  match rule {
-    :negated(inner) => routes += routes_in(inner, not outcome)
-    :group(:any, parts) if outcome => routes += parts.flat_map(part => routes_in(part, true))
-    :group(:all, parts) if not outcome => routes += parts.flat_map(part => routes_in(part, false))
-    else => {}
-  }
-
-  routes
-}
-
-test "a closed route shows fixed facts that close it" (seed: u64, size: FactCount, outcome: Bool) {
-  for rule in model.random_rules(seed, size) {
-    statement = Assessment(rule).statement_for(outcome) else continue
-    listed = facts_needed(entries_in(statement)).map(need => need.name)
-    for route in routes_in(rule, outcome) {
-      facts = model.facts_in(route)
-      shown = facts.filter(fact => fact.cost is none and listed.has(fact.name))
-      expect (model.forced_outcome(route, model.knowing_only(facts, shown)) == false)
-        == (model.forced_by_fixed_facts(route) == false)
-    }
   }
 }
