@@ -1,19 +1,15 @@
-// Callers copy README.md's example, so it's kept in main.stet too, where it can be tested.
-
 import system { FakeLog, FakeStdout }
 import verdict { Rule }
 import ../tests/model { FactCount }
+import ./readme
 
-const readme: Str = embed "../README.md"
-const source: Str = embed "main.stet"
+const source: Str = embed "interview.stet"
 
 test "README.md shows this program, and what it prints" {
   var stdout = FakeStdout.new()
   code = with Console = edit stdout, Log = FakeLog.new() { main() }
   expect code == 0
-
-  as_added = source.replace("import verdict", "import local/verdict")
-  expect readme.contains("```stet\n{as_added}```\nThat prints:\n```\n{stdout.out.utf8_lossy()}```")
+  expect readme.shows(source, stdout.out.utf8_lossy())
 }
 
 data Interview { asked: List<Text>, after: Assessment }
