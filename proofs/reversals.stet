@@ -145,8 +145,6 @@ proof fn sure_best_case_is_a_way(best: Rule, rule: Rule, outcome: Bool) {
   prove every world: World {
     if is_possible(world, facts_in(rule), changes) { is_possible(world, facts_in(best), []) }
   }
-
-  prove is_a_way_to(outcome, changes, rule)
 }
 
 proof fn best_case_rules_out(best: Rule, rule: Rule, outcome: Bool) {

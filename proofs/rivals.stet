@@ -78,6 +78,8 @@ proof fn way_is_no_cheaper(changes: [Change], price: Price?, rule: Rule, outcome
   spec world = worst_world(all, secured)
   needs_are_of_facts(rule, outcome)
   only_secured_needs_hold(rule, outcome, secured)
+
+  // In that world, just the needs that the changes leave met hold.
   prove every need in all {
     holds(need, world) == (truth_after(need.fact, changes) == need.wanted)
   }
@@ -224,6 +226,8 @@ proof fn hope_is_no_better(
   }
 
   prove is_possible(world, facts_in(rule).map(fact => as_answered(fact, answers)), changes)
+
+  // So the rival has paid for, or asked about, each need that holds there and didn't already.
   prove every need in all {
     if holds(need, world) { is_covered(need, answers, changes) }
   }
